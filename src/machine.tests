@@ -1,0 +1,31 @@
+fn ending_of(code: List<Instruction>, max_steps: Int = 100) -> Ending {
+  var machine = Machine.new(Program { code, memory_size: 4, words: [10, 20, 30] })
+  machine.run(code, max_steps)
+}
+
+// Adds up memory's four words, and passes the total through the last one.
+const sum: List<Instruction> = [
+  Instruction { operation: :add, subject: 1, constant: 4 },
+  Instruction { operation: :sub, subject: 1, left: 1, constant: 1 },
+  Instruction { operation: :load, subject: 2, left: 1 },
+  Instruction { operation: :add, subject: 3, left: 3, right: 2 },
+  Instruction { operation: :bne, left: 1, constant: 1 },
+  Instruction { operation: :store, subject: 3, constant: 3 },
+  Instruction { operation: :load, subject: 4, constant: 3 },
+  Instruction { operation: :halt, subject: 4 },
+]
+
+test "a loop adds up memory, if it's given enough steps" {
+  expect ending_of(sum, 20) == :halted(60)
+  expect ending_of(sum, 19) == :out_of_steps
+}
+
+test "an address outside memory ends the program" {
+  access = Instruction { operation: each(:load, :store), subject: 1, constant: 4 }
+  expect ending_of([access]) == :bad_address(0, 4)
+}
+
+test "so does leaving the code" {
+  expect ending_of([]) == :no_instruction(0)
+  expect ending_of([Instruction { operation: :beq, constant: 9 }]) == :no_instruction(9)
+}

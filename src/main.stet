@@ -1,0 +1,69 @@
+// The command line. Only this module reads or writes files.
+import cli
+import io
+import system
+import ./machine { Ending, Machine }
+import ./program { Program }
+
+// Runs byte programs on a processor that runs ahead of its slow loads.
+type Command = run(program: cli.File, RunOptions)  // run a byte program
+
+data RunOptions {
+  max_steps: Size?,  // give up after N real instructions
+}
+
+Command is cli.Cli
+RunOptions is cli.Cli
+
+type Failure = program_stopped(Text) | bad_input(Text) | output_lost(Text)
+
+fn read_program(file: cli.File) -> Program {
+  bytes = io.read(file.path()) catch e { fail Failure.bad_input("{e}") }
+  Program.decode(bytes) catch e { fail Failure.bad_input("{file}: {e}") }
+}
+
+fn print(text: Str) {
+  io.write_stdout(text) catch e { fail Failure.output_lost("the output is incomplete: {e}") }
+}
+
+fn answer_of(ending: Ending) -> Int {
+  reason = match ending {
+    :halted(answer) => return answer
+    :bad_address(position, address) =>
+      "instruction {position} used address {address}, which is outside memory"
+    :no_instruction(position) => "there is no instruction {position}"
+    :out_of_steps => "the program didn't halt within --max-steps"
+  }
+
+  fail Failure.program_stopped(reason)
+}
+
+fn run(file: cli.File, options: RunOptions) {
+  loaded = read_program(file)
+  var state = Machine.new(loaded)
+  ending = state.run(loaded.code, options.max_steps else Int.max_value())
+  print("Answer: {answer_of(ending)}\n")
+}
+
+fn perform(command: Command) {
+  match command {
+    :run(file, options) => run(file, options)
+  }
+}
+
+fn report_error(exit_code: u8, message: Str) -> u8 {
+  io.report(exit_code, "runahead: {system.unquoted_line(message)}")
+}
+
+fn main() -> u8 {
+  command = cli.read<Command>("runahead") catch e { return cli.report(e) }
+  perform(command) catch failure {
+    return match failure {
+      :program_stopped(message) => report_error(1, message)
+      :bad_input(message) => report_error(2, message)
+      :output_lost(message) => report_error(3, message)
+    }
+  }
+
+  0
+}

@@ -2,18 +2,26 @@
 import cli
 import io
 import system
+import ./assembler
 import ./machine { Ending, Machine }
 import ./program { Program }
 
 // Runs byte programs on a processor that runs ahead of its slow loads.
-type Command = run(program: cli.File, RunOptions)  // run a byte program
+type Command =
+  | run(program: cli.File, RunOptions)           // run a byte program
+  | assemble(source: cli.File, AssembleOptions)  // make a byte program from assembly text
 
 data RunOptions {
   max_steps: Size?,  // give up after N real instructions
 }
 
+data AssembleOptions {
+  out: cli.File,  // where to save the byte program
+}
+
 Command is cli.Cli
 RunOptions is cli.Cli
+AssembleOptions is cli.Cli { out as "-o --out" }
 
 type Failure = program_stopped(Text) | bad_input(Text) | output_lost(Text)
 
@@ -45,9 +53,21 @@ fn run(file: cli.File, options: RunOptions) {
   print("Answer: {answer_of(ending)}\n")
 }
 
+fn assemble(source: cli.File, out: Path) {
+  text = io.read_text(source.path()) catch e { fail Failure.bad_input("{e}") }
+  assembled = assembler.assemble(text) catch e {
+    fail Failure.bad_input("{source}:{e.line_number}: {e.problem.message}")
+  }
+
+  is_source = io.is_same_file(source.path(), out) catch e { fail Failure.output_lost("{e}") }
+  if is_source { fail Failure.bad_input("--out would overwrite the source") }
+  io.save_or_print(out, add => add(assembled.encode())) catch e { fail Failure.output_lost("{e}") }
+}
+
 fn perform(command: Command) {
   match command {
     :run(file, options) => run(file, options)
+    :assemble(source, options) => assemble(source, options.out.path())
   }
 }
 

@@ -1,5 +1,7 @@
 // These tests run the real main on a simulated machine.
-import server/scenarios { CommandResult, run_command, start_command }
+import server/scenarios {
+  CommandResult, check_all_or_nothing, read_file, read_file_bytes, run_command, start_command,
+}
 
 // `load r1, [0]` and `halt r1`, with 42 in the only word of memory.
 const answer: List<u8> = concat([
@@ -10,8 +12,11 @@ const answer: List<u8> = concat([
   [42, 0, 0, 0],
 ])
 
+const source = ".memory 1\n.words 42\nload r1, [0]\nhalt r1\n"
+
 fn with_tool(scene: fn()) {
-  scenarios.run(main, autostart: false, files: [("answer", answer), ("notes", "hello")], scene)
+  files: List<(Str, [u8])> = [("answer", answer), ("source", source), ("notes", "hello")]
+  scenarios.run(main, autostart: false, files: files, scene)
 }
 
 fn refusal(exit_code: u8, message: Str) -> CommandResult {
@@ -39,4 +44,26 @@ test "lost output is reported" with scenarios {
     process.close_output()
     expect process.wait_for_exit(1m) == 3
   })
+}
+
+test "assembly text becomes a byte program" with scenarios {
+  with_tool(() => {
+    expect run_command("assemble source -o made") == CommandResult {}
+    expect read_file_bytes("made") == answer
+  })
+}
+
+test "a refused source leaves the output as it was" with scenarios {
+  with_tool(() => {
+    expect run_command("assemble notes -o answer")
+      == refusal(2, "notes:1: there is no such operation")
+    expect read_file_bytes("answer") == answer
+    expect run_command("assemble source -o ./source")
+      == refusal(2, "--out would overwrite the source")
+    expect read_file("source") == source
+  })
+}
+
+test "a crash never leaves part of a byte program" with scenarios {
+  with_tool(() => check_all_or_nothing("assemble source -o notes"))
 }

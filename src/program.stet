@@ -1,6 +1,4 @@
 // A byte program is a header, the instructions, and then the words that memory starts with.
-must not panic
-
 import ./instruction { Instruction, Word, encoded_size }
 
 const magic = "RUNA"
@@ -34,7 +32,18 @@ Damage is Shown {
   }
 }
 
+pub fn Program.encode(self) -> List<u8> {
+  var bytes = copy magic.bytes
+  bytes.put_le32(u32(@code.size))
+  bytes.put_le32(u32(@memory_size))
+  for each_instruction in @code { each_instruction.encode(edit bytes) }
+  for word in @words { bytes.put_le32(word) }
+  bytes
+}
+
 pub fn Program.decode(bytes: [u8]) -> Program {
+  claim never panics
+
   if not bytes.starts_with(magic) { fail Damage.not_a_program }
   if bytes.size < header_size { fail Damage.cut_short }
   code_size = Int(bytes.load_le32(4))

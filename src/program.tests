@@ -28,3 +28,8 @@ test "a program may not write to r0" {
   bytes[12] = each(1, 3)
   expect Program.decode(bytes) fails :bad_instruction(0)
 }
+
+test "a program reads back as it was written" (original: Program) {
+  valid = Program { ..original, code: original.code.filter(each_one => not each_one.writes_r0()) }
+  expect Program.decode(valid.encode()) == valid
+}

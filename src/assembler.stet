@@ -1,0 +1,205 @@
+// Turns assembly text into a byte program. README.md describes the syntax.
+import ./instruction { Instruction, Operation, Register, Word }
+import ./program { MemorySize, Program }
+
+pub table Problem   | message: LogLine {
+  unknown_operation | "there is no such operation"
+  operand_count     | "this has the wrong number of operands"
+  not_a_register    | "expected a register from r0 to r15"
+  not_a_constant    | "expected a defined name, or a number that fits in 32 bits"
+  not_an_address    | "expected an address in brackets"
+  extra_register    | "this adds up too many registers"
+  writes_r0         | "r0 is always zero, and can't be written"
+  bad_name          | "a name has letters, digits and _, and can't look like a number or a register"
+  repeated_name     | "this name is already defined"
+  bad_memory_size   | "memory's size is given once, and is at most 16777216 words"
+  too_much_data     | "the data doesn't fit in the .memory that was given above it"
+}
+
+pub data Mistake { line_number: Int, problem: Problem }
+
+type Names = Map<Text, Word>
+
+// An instruction or a directive, without its label and comment.
+type Statement { line_number: Int, verb: Str, operands: List<Str> }
+
+// The registers and constants of an operand such as `r1 + r2 + table`.
+type Sum { registers: List<Register>, constant: Word }
+
+pub fn assemble(source: Str) -> Program {
+  // The first pass finds every name, so that a branch can refer to a later label.
+  var names = Names(), statements = List<Statement>(), position: Word = 0
+  for index, line in source.lines() {
+    line_number = index + 1
+    text = define_names(edit names, line.cut(';').0.trim(), position) catch problem {
+      fail Mistake { line_number, problem }
+    }
+
+    if text.is_empty() { continue }
+    statements.push(Statement.parse(line_number, text))
+    if not text.starts_with(".") { position += 1 }
+  }
+
+  var parts = Parts {}
+  for statement in statements {
+    parts.add(statement, names) catch problem {
+      fail Mistake { line_number: statement.line_number, problem }
+    }
+  }
+
+  Program { code: parts.code, memory_size: parts.memory_size else 0, words: parts.words }
+}
+
+// Handles `name = constant` and `label:`, and returns what's left of the line.
+fn define_names(edit names: Names, line: Str, position: Word) -> Str {
+  if line.cut('=') is (name, some(value)) {
+    word = parse_constant(value, names)
+    define(edit names, name.trim(), word)
+    return line[line.size..]
+  }
+
+  (label, some(rest)) = line.cut(':') else return line
+  define(edit names, label.trim(), position)
+  rest.trim()
+}
+
+fn define(edit names: Names, name: Str, value: Word) {
+  if not is_name(name) { fail Problem.bad_name }
+  if names.has(name) { fail Problem.repeated_name }
+  names[name] = value
+}
+
+fn is_name(text: Str) -> Bool {
+  first = text.get(0) else return false
+  not first.is_digit()
+    and register_number(text) is none
+    and text.bytes.all(byte => byte.is_letter() or byte.is_digit() or byte == '_')
+}
+
+fn Statement.parse(line_number: Int, text: Str) -> Statement {
+  verb = text.words().first() else text
+  rest = text.trim_prefix(verb)
+  operands: List<Str> = if rest.is_empty() { [] } else { rest.split(',').map(part => part.trim()) }
+  Statement { line_number, verb, operands }
+}
+
+// The program so far.
+type Parts { code: List<Instruction> = [], memory_size: MemorySize? = none, words: List<Word> = [] }
+  where words.size <= (memory_size else 0)
+
+fn Parts.add(edit self, statement: Statement, names: Names) {
+  match statement.verb {
+    ".memory" => {
+      [operand] = statement.operands else fail Problem.operand_count
+      size = MemorySize.of(parse_constant(operand, names)) else fail Problem.bad_memory_size
+      if @memory_size is not none { fail Problem.bad_memory_size }
+      @memory_size = size
+    }
+    ".words" => for operand in statement.operands {
+      word = parse_constant(operand, names)
+      if @words.size >= (@memory_size else 0) { fail Problem.too_much_data }
+      @words.push(word)
+    }
+    else => {
+      parsed = parse_statement(statement.verb, statement.operands, names)
+      if parsed.writes_r0() { fail Problem.writes_r0 }
+      @code.push(parsed)
+    }
+  }
+}
+
+// `set` and `jump` are shorthand for other instructions.
+fn parse_statement(verb: Str, operands: [Str], names: Names) -> Instruction {
+  match verb {
+    "set" => {
+      [subject, value] = operands else fail Problem.operand_count
+      parse_instruction(:add, [subject, "r0", value], names)
+    }
+    "jump" => {
+      [target] = operands else fail Problem.operand_count
+      parse_instruction(:beq, ["r0", "r0", target], names)
+    }
+    else => {
+      operation = Operation.from_name(verb) else fail Problem.unknown_operation
+      parse_instruction(operation, operands, names)
+    }
+  }
+}
+
+fn parse_instruction(operation: Operation, operands: [Str], names: Names) -> Instruction {
+  match operation.kind {
+    :calculate => {
+      [subject, left, right] = operands else fail Problem.operand_count
+      sum = parse_sum(right, names, max_registers: 1)
+      Instruction {
+        operation,
+        subject: parse_register(subject),
+        left: parse_register(left),
+        right: sum.register(0),
+        constant: sum.constant,
+      }
+    }
+    :load | :store => {
+      [subject, address] = operands else fail Problem.operand_count
+      inside = address.strip_prefix("[")?.strip_suffix("]") else fail Problem.not_an_address
+      sum = parse_sum(inside, names, max_registers: 2)
+      Instruction {
+        operation,
+        subject: parse_register(subject),
+        left: sum.register(0),
+        right: sum.register(1),
+        constant: sum.constant,
+      }
+    }
+    :branch => {
+      [left, right, target] = operands else fail Problem.operand_count
+      Instruction {
+        operation,
+        left: parse_register(left),
+        right: parse_register(right),
+        constant: parse_constant(target, names),
+      }
+    }
+    :halt => {
+      [subject] = operands else fail Problem.operand_count
+      Instruction { operation, subject: parse_register(subject) }
+    }
+  }
+}
+
+fn parse_sum(text: Str, names: Names, max_registers: Int) -> Sum {
+  var sum = Sum { registers: [], constant: 0 }
+  for part in text.split('+') {
+    term = part.trim()
+    if register_number(term) is not none {
+      sum.registers.push(parse_register(term))
+    } else {
+      sum.constant = sum.constant +% (names.get(term) else parse_number(term))
+    }
+  }
+
+  if sum.registers.size > max_registers { fail Problem.extra_register }
+  sum
+}
+
+// A register that's left out is r0, which adds nothing.
+fn Sum.register(self, index: Int) -> Register { @registers.get(index) else 0 }
+
+fn parse_constant(text: Str, names: Names) -> Word {
+  parse_sum(text, names, max_registers: 0).constant
+}
+
+// A negative number is stored in two's complement.
+fn parse_number(text: Str) -> Word {
+  parsed = if text.strip_prefix("0x") is some(hex) { hex.parse_digits(16) } else { text.to_int() }
+  number = parsed else fail Problem.not_a_constant
+  if not (-(1 << 31) <= number < 1 << 32) { fail Problem.not_a_constant }
+  Word.wrap(number)
+}
+
+fn register_number(text: Str) -> Int? { (try text.strip_prefix("r")).parse_digits(10) }
+
+fn parse_register(text: Str) -> Register {
+  number = register_number(text) else fail Problem.not_a_register
+  Register.of(number) else fail Problem.not_a_register
+}

@@ -1,0 +1,58 @@
+test "a source with every part of the syntax" {
+  source = """
+    ; A comment, with = and : in it.
+    size = 0x10
+    last = size + -1
+    .memory size
+    .words 7, -1, done
+
+    again: set r1, last  ; Another.
+    \tload\tr2, [r1 + 2 + r3]
+      store r2, [5]
+      mul r4, r2, r15 + 1
+      blt r4, r2, again
+      jump done
+    done:
+      halt r4
+    """
+
+  expect assemble(source) == Program {
+    code: [
+      Instruction { operation: :add, subject: 1, constant: 15 },
+      Instruction { operation: :load, subject: 2, left: 1, right: 3, constant: 2 },
+      Instruction { operation: :store, subject: 2, constant: 5 },
+      Instruction { operation: :mul, subject: 4, left: 2, right: 15, constant: 1 },
+      Instruction { operation: :blt, left: 4, right: 2, constant: 0 },
+      Instruction { operation: :beq, constant: 6 },
+      Instruction { operation: :halt, subject: 4 },
+    ],
+    memory_size: 16,
+    words: [7, 0xffff_ffff, 6],
+  }
+}
+
+fn mistake_in(source: Str) -> (Int, Problem)? {
+  _ = assemble(source) catch mistake { return (mistake.line_number, mistake.problem) }
+  none
+}
+
+test mistake_in {
+  "\n\nfly r1"                               => (3, :unknown_operation)
+  "halt"                                     => (1, :operand_count)
+  "add r1, r2"                               => (1, :operand_count)
+  "halt r16"                                 => (1, :not_a_register)
+  "add r1, 5, r2"                            => (1, :not_a_register)
+  "jump nowhere"                             => (1, :not_a_constant)
+  "set r1, 4294967295\nset r1, 4294967296"   => (2, :not_a_constant)
+  "set r1, -2147483648\nset r1, -2147483649" => (2, :not_a_constant)
+  "load r1, r2"                              => (1, :not_an_address)
+  "load r1, [r1 + r2 + r3]"                  => (1, :extra_register)
+  "jump r1"                                  => (1, :extra_register)
+  "store r0, [0]\nload r0, [0]"              => (2, :writes_r0)
+  "r3: halt r1"                              => (1, :bad_name)
+  "2nd = 2"                                  => (1, :bad_name)
+  "a = 1\na: halt r1"                        => (2, :repeated_name)
+  ".memory 16777217"                         => (1, :bad_memory_size)
+  ".memory 16777216\n.memory 1"              => (2, :bad_memory_size)
+  ".memory 2\n.words 1, 2\n.words 3"         => (3, :too_much_data)
+}

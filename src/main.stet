@@ -3,8 +3,11 @@ import cli
 import io
 import system
 import ./assembler
+import ./cache { Latency, LineCount }
 import ./machine { Ending, Machine }
+import ./processor { Processor, Settings }
 import ./program { Program }
+import ./report
 
 // Runs byte programs on a processor that runs ahead of its slow loads.
 type Command =
@@ -12,7 +15,9 @@ type Command =
   | assemble(source: cli.File, AssembleOptions)  // make a byte program from assembly text
 
 data RunOptions {
-  max_steps: Size?,  // give up after N real instructions
+  latency: Latency = 100,        // cycles that memory takes to answer
+  cache_lines: LineCount = 512,  // lines of 16 words in the cache
+  max_steps: Size?,              // give up after N real instructions
 }
 
 data AssembleOptions {
@@ -34,23 +39,26 @@ fn print(text: Str) {
   io.write_stdout(text) catch e { fail Failure.output_lost("the output is incomplete: {e}") }
 }
 
-fn answer_of(ending: Ending) -> Int {
-  reason = match ending {
-    :halted(answer) => return answer
+fn stop_reason(ending: Ending) -> Text? {
+  match ending {
+    :halted(_) => none
     :bad_address(position, address) =>
       "instruction {position} used address {address}, which is outside memory"
     :no_instruction(position) => "there is no instruction {position}"
     :out_of_steps => "the program didn't halt within --max-steps"
   }
-
-  fail Failure.program_stopped(reason)
 }
 
 fn run(file: cli.File, options: RunOptions) {
   loaded = read_program(file)
-  var state = Machine.new(loaded)
-  ending = state.run(loaded.code, options.max_steps else Int.max_value())
-  print("Answer: {answer_of(ending)}\n")
+  settings = Settings { latency: options.latency, cache_lines: options.cache_lines }
+  var state = Machine.new(loaded), emulated = Processor.new(settings, loaded.code.size)
+  ending = emulated.run(edit state, loaded.code, options.max_steps else Int.max_value())
+
+  // What was counted is worth seeing even if the program didn't halt.
+  answer = if ending is :halted(word) { "{word}" } else { "none" }
+  print("Answer: {answer}\n\n{report.render(loaded.code, emulated.counts)}")
+  if stop_reason(ending) is some(reason) { fail Failure.program_stopped(reason) }
 }
 
 fn assemble(source: cli.File, out: Path) {

@@ -23,11 +23,36 @@ fn refusal(exit_code: u8, message: Str) -> CommandResult {
   CommandResult { exit_code, stderr: "runahead: {message}\n" }
 }
 
-test "a byte program's answer is printed" with scenarios {
+test "a byte program's answer and its timing are printed" with scenarios {
+  stdout = """
+    Answer: 42
+
+    Instructions      2
+    Cycles        1,002
+
+    at  load     runs  misses
+     0  r1, [0]     1       1
+
+    """
+
   with_tool(() => {
-    expect run_command("run answer --max-steps 2") == CommandResult { stdout: "Answer: 42\n" }
-    expect run_command("run answer --max-steps 1")
-      == refusal(1, "the program didn't halt within --max-steps")
+    expect run_command("run answer --max-steps 2 --latency 1000") == CommandResult { stdout }
+  })
+}
+
+test "a program that doesn't halt has a report and no answer" with scenarios {
+  with_tool(() => {
+    result = run_command("run answer --max-steps 1")
+    expect result.exit_code == 1 and result.stdout.starts_with("Answer: none\n\nInstructions")
+    expect result.stderr == "runahead: the program didn't halt within --max-steps\n"
+  })
+}
+
+test "a setting that's out of range is refused" with scenarios {
+  option = each("--latency 0", "--cache-lines 2", "--cache-lines 12", "--max-steps -1")
+  with_tool(() => {
+    result = run_command("run answer {option}")
+    expect result.exit_code == 2 and result.stderr.contains(option.cut(' ').0)
   })
 }
 

@@ -1,0 +1,64 @@
+// A four-way cache that replaces the least recently used line. It only decides how long loads take.
+// The words themselves stay in the machine's memory, so nothing here can change one.
+import ./instruction { Word }
+
+pub const words_per_line = 16
+const ways = 4
+
+pub type Cycle = Int
+pub type Latency = Int where 1 <= it <= 1_000_000
+
+pub type LineCount = Int
+  where ways <= it <= 1 << 20 and it.is_power_of_two(), "must be a power of two from 4 to 1048576"
+
+// No address is in this line, so it marks a way that's empty.
+const no_line = Word.max_value()
+
+type Way = Int where 0 <= it < ways
+type Line { arrives: Cycle = 0, last_used: Cycle = -1 }
+
+// The lines that compete for room. Their numbers are kept together, as every lookup reads them.
+type Row { numbers: [Word; ways] = [no_line; ways], lines: [Line; ways] = [Line {}; ways] }
+
+pub type Cache { rows: List<Row>, latency: Latency } where rows.size.is_power_of_two()
+
+// What a real load met.
+pub data Access { wait: Int, is_miss: Bool }
+
+pub fn Cache.new(line_count: LineCount, latency: Latency) -> Cache {
+  Cache { rows: List.filled(line_count / ways, Row {}), latency }
+}
+
+pub inline fn Cache.read(edit self, address: Word, now: Cycle) -> Access {
+  number = address / words_per_line
+  edit row = @rows[@row_index(number)]
+  way = row.find(number) else {
+    arrives = now + @latency
+    row.replace_oldest(number, Line { arrives, last_used: arrives })
+    return Access { wait: @latency, is_miss: true }
+  }
+
+  edit line = row.lines[way]
+  line.last_used = max(now, line.arrives)
+  Access { wait: line.last_used - now, is_miss: false }
+}
+
+inline fn Cache.row_index(self, number: Word) -> Int { Int(number) & (@rows.size - 1) }
+
+inline fn Row.find(self, number: Word) -> Way? {
+  for way in 0..ways {
+    if @numbers[way] == number { return way }
+  }
+
+  none
+}
+
+inline fn Row.replace_oldest(edit self, number: Word, line: Line) {
+  var oldest: Way = 0
+  for way in 1..ways {
+    if @lines[way].last_used < @lines[oldest].last_used { oldest = way }
+  }
+
+  @numbers[oldest] = number
+  @lines[oldest] = line
+}

@@ -43,6 +43,13 @@ pub inline fn Cache.read(edit self, address: Word, now: Cycle) -> Access {
   Access { wait: line.last_used - now, is_miss: false }
 }
 
+// Returns when the address's line came or will come, or none if it has to be requested.
+pub inline fn Cache.arrival(self, address: Word) -> Cycle? {
+  number = address / words_per_line
+  row = @rows[@row_index(number)]
+  row.lines[try row.find(number)].arrives
+}
+
 inline fn Cache.row_index(self, number: Word) -> Int { Int(number) & (@rows.size - 1) }
 
 inline fn Row.find(self, number: Word) -> Way? {

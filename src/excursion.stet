@@ -1,0 +1,122 @@
+// Provisional execution, while a load waits for memory. It works on its own copy of the registers
+// and can only read the machine, so the real registers are the saved ones, and dropping the copy
+// restores them.
+import arrays
+import ./cache { Cache, Cycle }
+import ./instruction { Instruction, Register, Word, register_count }
+import ./machine { Machine }
+import ./scratch { Capacity, Scratch, Value }
+
+pub type Excursion { registers: [Value; register_count], position: Size, stores: Scratch }
+
+// What one provisional instruction came to.
+pub type Finding =
+  | nothing
+  | request(load: Size, address: Word)
+  | impossible(load: Size, needs: Size)
+  | guessed
+  | scratch_full
+  | program_end
+
+pub fn Excursion.new(scratch_capacity: Capacity) -> Excursion {
+  Excursion {
+    registers: [Value.known(0); register_count],
+    position: 0,
+    stores: Scratch.new(scratch_capacity),
+  }
+}
+
+// Starts from the slow load at `load`, and forgets any earlier excursion. The emulator has already
+// put the load's word in `missing`, but the processor doesn't have it yet.
+pub fn Excursion.begin(edit self, state: Machine, load: Size, missing: Register) {
+  @registers = arrays.map(state.registers, word => Value.known(word))
+  @registers[missing] = :unknown(load)
+  @position = load + 1
+  @stores.clear()
+}
+
+// `last_taken` says which way each branch last really went.
+pub inline fn Excursion.step(
+  edit self,
+  code: [Instruction],
+  last_taken: [Bool],
+  memory: [Word],
+  lines: Cache,
+  now: Cycle,
+) -> Finding {
+  position = @position
+  current = code.get(position) else return :program_end
+  @position += 1
+  left = match @registers[current.left] {
+    :known(word) => word
+    :unknown(needs) => return @step_blind(current, position, needs, last_taken)
+  }
+
+  right = match @registers[current.right] {
+    :known(word) => word
+    :unknown(needs) => return @step_blind(current, position, needs, last_taken)
+  }
+
+  match current.action(left, right) {
+    :write(word) => @registers[current.subject] = :known(word)
+    :load(address) => {
+      if address >= memory.size { return :program_end }
+      return @load(current.subject, position, address, memory, lines.arrival(address), now)
+    }
+    :store(address) => {
+      if address >= memory.size { return :program_end }
+      if not @stores.put(address, @registers[current.subject]) { return :scratch_full }
+    }
+    :branch(taken) => if taken { @position = current.constant }
+    :halt => return :program_end
+  }
+
+  :nothing
+}
+
+// Carries out an instruction with an operand that's unknown for want of the load at `needs`.
+inline fn Excursion.step_blind(
+  edit self,
+  current: Instruction,
+  position: Size,
+  needs: Size,
+  last_taken: [Bool],
+) -> Finding {
+  match current.operation.kind {
+    :calculate => {
+      @registers[current.subject] = :unknown(needs)
+      :nothing
+    }
+    :load => {
+      @registers[current.subject] = :unknown(position)
+      :impossible(position, needs)
+    }
+    :store => :nothing
+    :branch => {
+      if last_taken[position] { @position = current.constant }
+      :guessed
+    }
+    :halt => :program_end
+  }
+}
+
+inline fn Excursion.load(
+  edit self,
+  subject: Register,
+  position: Size,
+  address: Word,
+  memory: [Word],
+  arrival: Cycle?,
+  now: Cycle,
+) -> Finding {
+  require address < memory.size
+
+  if @stores.get(address) is some(stored) {
+    @registers[subject] = stored
+    return :nothing
+  }
+
+  has_arrived = arrival is some(cycle) and cycle <= now
+  @registers[subject] = if has_arrived { :known(memory[address]) } else { :unknown(position) }
+  if arrival is none { :request(position, address) } else { :nothing }
+}

@@ -15,15 +15,20 @@ pub type LineCount = Int
 const no_line = Word.max_value()
 
 type Way = Int where 0 <= it < ways
-type Line { arrives: Cycle = 0, last_used: Cycle = -1 }
+
+// Where an early request came from.
+pub data Origin { load: Size }
+
+// A line has an origin from its early request until a real load first reads it.
+type Line { arrives: Cycle = 0, last_used: Cycle = -1, origin: Origin? = none }
 
 // The lines that compete for room. Their numbers are kept together, as every lookup reads them.
 type Row { numbers: [Word; ways] = [no_line; ways], lines: [Line; ways] = [Line {}; ways] }
 
 pub type Cache { rows: List<Row>, latency: Latency } where rows.size.is_power_of_two()
 
-// What a real load met.
-pub data Access { wait: Int, is_miss: Bool }
+// What a real load met. It's the first to read a line that was requested early if it has an origin.
+pub data Access { wait: Int, is_miss: Bool, origin: Origin? = none }
 
 pub fn Cache.new(line_count: LineCount, latency: Latency) -> Cache {
   Cache { rows: List.filled(line_count / ways, Row {}), latency }
@@ -33,6 +38,7 @@ pub inline fn Cache.read(edit self, address: Word, now: Cycle) -> Access {
   number = address / words_per_line
   edit row = @rows[@row_index(number)]
   way = row.find(number) else {
+    // The line is used when it arrives, so no request that's made during the wait can evict it.
     arrives = now + @latency
     row.replace_oldest(number, Line { arrives, last_used: arrives })
     return Access { wait: @latency, is_miss: true }
@@ -40,7 +46,14 @@ pub inline fn Cache.read(edit self, address: Word, now: Cycle) -> Access {
 
   edit line = row.lines[way]
   line.last_used = max(now, line.arrives)
-  Access { wait: line.last_used - now, is_miss: false }
+  Access { wait: line.last_used - now, is_miss: false, origin: line.origin.take() }
+}
+
+// The address's line mustn't be in the cache or on its way.
+pub inline fn Cache.request_early(edit self, address: Word, now: Cycle, origin: Origin) {
+  number = address / words_per_line
+  line = Line { arrives: now + @latency, last_used: now, origin }
+  @rows[@row_index(number)].replace_oldest(number, line)
 }
 
 // Returns when the address's line came or will come, or none if it has to be requested.

@@ -22,3 +22,22 @@ test "the least recently used line makes room" {
 test "only lines in the same row compete" {
   expect misses(8, [1, 0, 2, 4, 6, 8, 1, 0]) == [1, 0, 2, 4, 6, 8, 0]
 }
+
+test "only the first real load of an early line is told its origin" {
+  var cache = Cache.new(4, 10)
+  origin = Origin { load: 7 }
+  cache.request_early(32, 0, origin)
+  expect cache.arrival(47) == 10 and cache.arrival(48) is none
+  expect cache.read(33, 4) == Access { wait: 6, is_miss: false, origin }
+  expect cache.read(33, 11) == Access { wait: 0, is_miss: false }
+}
+
+test "early requests never evict the line that's being waited for" {
+  var cache = Cache.new(4, 100)
+  _ = cache.read(0, 0)
+  for now in 1..100 {
+    cache.request_early(Word(now * words_per_line), now, Origin { load: 0 })
+  }
+
+  expect cache.arrival(0) == 100
+}

@@ -1,11 +1,27 @@
 // What a run is measured by.
 
 // There's one of these for each load in the code.
-pub data LoadCounts { runs: Int = 0, misses: Int = 0 }
+pub data LoadCounts {
+  runs: Int = 0,
+  misses: Int = 0,
+  excursions: Int = 0,  // Those that its misses started.
+
+  // These are about meeting this load provisionally, whichever load started the excursion.
+  requested: Int = 0,
+  useful: Int = 0,
+  impossible: Int = 0,
+  needs: Size? = none,  // The load whose word its address lacked, the last time it was impossible.
+}
+
+// Any request that no real load has read is wasted, whether its line was evicted or is still there.
+pub fn LoadCounts.wasted(self) -> Int { @requested - @useful }
 
 pub data Counts {
   instructions: Int = 0,
   waited: Int = 0,
+  baseline_waited: Int = 0,  // What the wait would have been with no excursions.
+  guessed_branches: Int = 0,
+  scratch_overflows: Int = 0,
 
   // Indexed by position in the code. Other instructions' entries stay at zero.
   loads: List<LoadCounts>,
@@ -17,3 +33,4 @@ pub fn Counts.new(code_size: Size) -> Counts {
 
 // Each instruction takes one cycle, after any wait for memory.
 pub fn Counts.cycles(self) -> Int { @instructions + @waited }
+pub fn Counts.baseline_cycles(self) -> Int { @instructions + @baseline_waited }

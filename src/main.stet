@@ -8,6 +8,7 @@ import ./machine { Ending, Machine }
 import ./processor { Processor, Settings }
 import ./program { Program }
 import ./report
+import ./scratch { Capacity }
 
 // Runs byte programs on a processor that runs ahead of its slow loads.
 type Command =
@@ -17,6 +18,7 @@ type Command =
 data RunOptions {
   latency: Latency = 100,        // cycles that memory takes to answer
   cache_lines: LineCount = 512,  // lines of 16 words in the cache
+  scratch_words: Capacity = 16,  // addresses that one excursion can store to
   max_steps: Size?,              // give up after N real instructions
 }
 
@@ -51,7 +53,12 @@ fn stop_reason(ending: Ending) -> Text? {
 
 fn run(file: cli.File, options: RunOptions) {
   loaded = read_program(file)
-  settings = Settings { latency: options.latency, cache_lines: options.cache_lines }
+  settings = Settings {
+    latency: options.latency,
+    cache_lines: options.cache_lines,
+    scratch_words: options.scratch_words,
+  }
+
   var state = Machine.new(loaded), emulated = Processor.new(settings, loaded.code.size)
   ending = emulated.run(edit state, loaded.code, options.max_steps else Int.max_value())
 

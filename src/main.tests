@@ -27,11 +27,20 @@ test "a byte program's answer and its timing are printed" with scenarios {
   stdout = """
     Answer: 42
 
-    Instructions      2
-    Cycles        1,002
+    Instructions               2
+    Cycles, running ahead  1,002
+    Cycles, only waiting   1,002
+    Running ahead is 1.00 times as fast.
 
-    at  load     runs  misses
-     0  r1, [0]     1       1
+    Useful early requests            0
+    Wasted early requests            0
+    Impossible early requests        0
+    Excursions                       1
+      ended by a full scratch store  0
+      branches guessed               0
+
+    at  load     runs  misses  excursions  useful  wasted  impossible  needs
+     0  r1, [0]     1       1           1       0       0           0
 
     """
 
@@ -49,7 +58,13 @@ test "a program that doesn't halt has a report and no answer" with scenarios {
 }
 
 test "a setting that's out of range is refused" with scenarios {
-  option = each("--latency 0", "--cache-lines 2", "--cache-lines 12", "--max-steps -1")
+  option = each(
+    "--latency 0",
+    "--cache-lines 2",
+    "--cache-lines 12",
+    "--scratch-words 65",
+    "--max-steps -1",
+  )
   with_tool(() => {
     result = run_command("run answer {option}")
     expect result.exit_code == 2 and result.stderr.contains(option.cut(' ').0)

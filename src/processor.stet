@@ -1,16 +1,27 @@
-// Steps the machine, and works out how long its loads take.
-import ./cache { Cache, Latency, LineCount }
+// Steps the machine, works out how long its loads take, and runs ahead while they wait.
+import ./cache { Cache, Cycle, Latency, LineCount, Origin }
 import ./counts { Counts }
+import ./excursion { Excursion }
 import ./instruction { Instruction, Word }
 import ./machine { Ending, Machine }
+import ./scratch { Capacity }
 
-pub data Settings { latency: Latency, cache_lines: LineCount }
+pub data Settings { latency: Latency, cache_lines: LineCount, scratch_words: Capacity }
 
-pub type Processor { cache: Cache, pub readonly counts: Counts }
+pub type Processor {
+  cache: Cache,
+  baseline_cache: Cache,  // It sees only real loads, so one pass times both processors.
+  excursion: Excursion,
+  last_taken: List<Bool>,
+  pub readonly counts: Counts,
+}
 
 pub fn Processor.new(settings: Settings, code_size: Size) -> Processor {
   Processor {
     cache: Cache.new(settings.cache_lines, settings.latency),
+    baseline_cache: Cache.new(settings.cache_lines, settings.latency),
+    excursion: Excursion.new(settings.scratch_words),
+    last_taken: List.filled(code_size, false),
     counts: Counts.new(code_size),
   }
 }
@@ -24,8 +35,9 @@ pub fn Processor.run(
   for step in 0..max_steps {
     position = state.position
     match state.step(code) {
-      :ran | :branched(_) => {}
-      :loaded(address) => @time_load(position, address, step)
+      :ran => {}
+      :branched(taken) => @last_taken[position] = taken
+      :loaded(address) => @time_load(state, code, position, address, step)
       :ended(ending) => {
         // A halt is carried out, but an instruction that faults isn't.
         @counts.instructions = step + Int(ending is :halted(_))
@@ -38,9 +50,56 @@ pub fn Processor.run(
   :out_of_steps
 }
 
-inline fn Processor.time_load(edit self, position: Size, address: Word, step: Int) {
-  access = @cache.read(address, step + @counts.waited)
+inline fn Processor.time_load(
+  edit self,
+  state: Machine,
+  code: [Instruction],
+  position: Size,
+  address: Word,
+  step: Int,
+) {
+  @counts.baseline_waited += @baseline_cache.read(address, step + @counts.baseline_waited).wait
+
+  now = step + @counts.waited
+  access = @cache.read(address, now)
   @counts.waited += access.wait
   @counts.loads[position].runs += 1
-  if access.is_miss { @counts.loads[position].misses += 1 }
+  if access.origin is some(origin) { @counts.loads[origin.load].useful += 1 }
+  if not access.is_miss { return }
+
+  @counts.loads[position].misses += 1
+  @run_ahead(state, code, position, now, now + access.wait)
+}
+
+// The slow load has the cycle in which it missed and the one in which its word arrives. Each cycle
+// between them runs one provisional instruction.
+fn Processor.run_ahead(
+  edit self,
+  state: Machine,
+  code: [Instruction],
+  trigger: Size,
+  missed: Cycle,
+  arrives: Cycle,
+) {
+  @counts.loads[trigger].excursions += 1
+  @excursion.begin(state, trigger, code[trigger].subject)
+  for now in missed + 1..arrives {
+    match @excursion.step(code, @last_taken, state.memory, @cache, now) {
+      :nothing => {}
+      :request(load, address) => {
+        @cache.request_early(address, now, Origin { load })
+        @counts.loads[load].requested += 1
+      }
+      :impossible(load, needs) => {
+        @counts.loads[load].impossible += 1
+        @counts.loads[load].needs = needs
+      }
+      :guessed => @counts.guessed_branches += 1
+      :scratch_full => {
+        @counts.scratch_overflows += 1
+        return
+      }
+      :program_end => return
+    }
+  }
 }

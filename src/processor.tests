@@ -1,7 +1,7 @@
 import ./assembler
 import ./counts { LoadCounts }
 
-const small = Settings { latency: 20, cache_lines: 16 }
+const small = Settings { latency: 20, cache_lines: 16, scratch_words: 2 }
 
 fn measure(source: Str, settings: Settings = small, max_steps: Size = 10_000) -> Counts {
   program = assembler.assemble(".memory 4096\n{source}")
@@ -13,10 +13,67 @@ fn measure(source: Str, settings: Settings = small, max_steps: Size = 10_000) ->
 test "an instruction takes a cycle, and a miss adds the latency" {
   measured = measure("store r0, [0]\nload r1, [0]\nload r1, [1]\nhalt r1")
   expect measured.cycles() == 4 + 20
-  expect measured.loads[1..3] == [LoadCounts { runs: 1, misses: 1 }, LoadCounts { runs: 1 }]
+  expect measured.loads[1] == LoadCounts { runs: 1, misses: 1, excursions: 1 }
+  expect measured.loads[2] == LoadCounts { runs: 1 }
 }
 
 test "only instructions that were carried out are counted" {
   expect measure("set r1, 1\nload r1, [4096]").cycles() == 1
   expect measure("again: jump again", max_steps: 7).cycles() == 7
+}
+
+test "independent loads share one wait" {
+  measured = measure("load r1, [0]\nload r2, [100]\nload r3, [200]\nhalt r3")
+  expect measured.cycles() == 4 + 20 and measured.baseline_cycles() == 4 + 60
+  expect measured.loads[each(1, 2)] == LoadCounts { runs: 1, requested: 1, useful: 1 }
+}
+
+test "dependent loads wait one after the other" {
+  measured = measure(".words 100\nload r1, [0]\nload r2, [r1]\nhalt r2")
+  expect measured.cycles() == 3 + 40 and measured.baseline_cycles() == 3 + 40
+  expect measured.loads[1]
+    == LoadCounts { runs: 1, misses: 1, excursions: 1, impossible: 1, needs: 0 }
+}
+
+test "a wrong guess wastes a request" {
+  measured = measure("load r1, [0]\nbeq r1, r0, done\nload r2, [100]\ndone: halt r2")
+  expect measured.guessed_branches == 1
+  expect measured.loads[2].wasted() == 1 and measured.loads[2].useful == 0
+}
+
+test "a request that's evicted before its load is wasted" {
+  loads = List.filled_by(5, i => "load r1, [{i * 16}]\n").join("")
+  measured = measure("{loads}halt r1", Settings { ..small, cache_lines: 4 })
+  expect measured.loads[1].wasted() == 1 and measured.loads[1].misses == 1
+}
+
+test "an excursion runs one instruction fewer than the latency" {
+  padding = each(18, 19)
+  measured = measure("load r1, [0]\n{"set r2, 1\n".repeat(padding)}load r3, [100]\nhalt r3")
+  expect measured.loads[padding + 1].requested == if padding == 18 { 1 } else { 0 }
+}
+
+test "a full scratch store ends an excursion" {
+  source = "load r1, [0]\nstore r1, [1]\nstore r1, [2]\nload r2, [100]\nhalt r2"
+  expect measure(source).loads[3].useful == 1
+  cramped = measure(source, Settings { ..small, scratch_words: 1 })
+  expect cramped.scratch_overflows == 1 and cramped.loads[3].requested == 0
+}
+
+test "provisional stores and registers are thrown away" {
+  program = assembler.assemble("""
+    .memory 32
+    .words 5
+          load r1, [0]
+          bne r1, r0, done  ; This is guessed wrongly.
+          set r2, 9
+          store r2, [1]
+    done: load r3, [1]
+          add r3, r3, r2
+          halt r3
+    """)
+  var state = Machine.new(program), processor = Processor.new(small, program.code.size)
+  expect processor.run(edit state, program.code, 100) == :halted(0)
+  expect processor.counts.guessed_branches == 1
+  expect state.memory == Machine.new(program).memory
 }

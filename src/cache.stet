@@ -16,8 +16,9 @@ const no_line = Word.max_value()
 
 type Way = Int where 0 <= it < ways
 
-// Where an early request came from.
-pub data Origin { load: Size }
+// Where an early request came from: the load that was met provisionally, the slow load that started
+// the excursion, and which of that one's excursions it was.
+pub data Origin { load: Size, trigger: Size, excursion: Int }
 
 // A line has an origin from its early request until a real load first reads it.
 type Line { arrives: Cycle = 0, last_used: Cycle = -1, origin: Origin? = none }

@@ -1,3 +1,5 @@
+const origin = Origin { load: 7, trigger: 3, excursion: 1 }
+
 // Reads a word in each of these lines, a hundred cycles apart, and returns the ones that missed.
 fn misses(line_count: LineCount, numbers: List<Word>) -> List<Word> {
   var cache = Cache.new(line_count, 10), missed = List<Word>()
@@ -25,7 +27,6 @@ test "only lines in the same row compete" {
 
 test "only the first real load of an early line is told its origin" {
   var cache = Cache.new(4, 10)
-  origin = Origin { load: 7 }
   cache.request_early(32, 0, origin)
   expect cache.arrival(47) == 10 and cache.arrival(48) is none
   expect cache.read(33, 4) == Access { wait: 6, is_miss: false, origin }
@@ -35,9 +36,7 @@ test "only the first real load of an early line is told its origin" {
 test "early requests never evict the line that's being waited for" {
   var cache = Cache.new(4, 100)
   _ = cache.read(0, 0)
-  for now in 1..100 {
-    cache.request_early(Word(now * words_per_line), now, Origin { load: 0 })
-  }
+  for now in 1..100 { cache.request_early(Word(now * words_per_line), now, origin) }
 
   expect cache.arrival(0) == 100
 }

@@ -5,6 +5,7 @@ pub data LoadCounts {
   runs: Int = 0,
   misses: Int = 0,
   excursions: Int = 0,  // Those that its misses started.
+  paused: Int = 0,      // Misses that started none.
 
   // These are about meeting this load provisionally, whichever load started the excursion.
   requested: Int = 0,

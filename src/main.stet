@@ -9,6 +9,7 @@ import ./processor { Processor, Settings }
 import ./program { Program }
 import ./report
 import ./scratch { Capacity }
+import ./throttle { Patience, Policy }
 
 // Runs byte programs on a processor that runs ahead of its slow loads.
 type Command =
@@ -19,6 +20,8 @@ data RunOptions {
   latency: Latency = 100,        // cycles that memory takes to answer
   cache_lines: LineCount = 512,  // lines of 16 words in the cache
   scratch_words: Capacity = 16,  // addresses that one excursion can store to
+  patience: Patience = 4,        // pause a load after N fruitless excursions in a row
+  pause: Size = 32,              // misses that a pause lasts, or 0 for no pauses
   max_steps: Size?,              // give up after N real instructions
 }
 
@@ -57,6 +60,7 @@ fn run(file: cli.File, options: RunOptions) {
     latency: options.latency,
     cache_lines: options.cache_lines,
     scratch_words: options.scratch_words,
+    policy: Policy { patience: options.patience, pause: options.pause },
   }
 
   var state = Machine.new(loaded), emulated = Processor.new(settings, loaded.code.size)

@@ -38,9 +38,10 @@ test "a byte program's answer and its timing are printed" with scenarios {
     Excursions                       1
       ended by a full scratch store  0
       branches guessed               0
+    Misses during a pause            0
 
-    at  load     runs  misses  excursions  useful  wasted  impossible  needs
-     0  r1, [0]     1       1           1       0       0           0
+    at  load     runs  misses  excursions  paused  useful  wasted  impossible  needs
+     0  r1, [0]     1       1           1       0       0       0           0
 
     """
 
@@ -63,6 +64,8 @@ test "a setting that's out of range is refused" with scenarios {
     "--cache-lines 2",
     "--cache-lines 12",
     "--scratch-words 65",
+    "--patience 0",
+    "--pause -1",
     "--max-steps -1",
   )
   with_tool(() => {

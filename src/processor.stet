@@ -5,13 +5,23 @@ import ./excursion { Excursion }
 import ./instruction { Instruction, Word }
 import ./machine { Ending, Machine }
 import ./scratch { Capacity }
+import ./throttle { Policy, Throttle }
 
-pub data Settings { latency: Latency, cache_lines: LineCount, scratch_words: Capacity }
+pub data Settings {
+  latency: Latency,
+  cache_lines: LineCount,
+  scratch_words: Capacity,
+  policy: Policy,
+}
 
 pub type Processor {
   cache: Cache,
   baseline_cache: Cache,  // It sees only real loads, so one pass times both processors.
   excursion: Excursion,
+  policy: Policy,
+
+  // These have an entry for each position in the code.
+  throttles: List<Throttle>,
   last_taken: List<Bool>,
   pub readonly counts: Counts,
 }
@@ -21,6 +31,8 @@ pub fn Processor.new(settings: Settings, code_size: Size) -> Processor {
     cache: Cache.new(settings.cache_lines, settings.latency),
     baseline_cache: Cache.new(settings.cache_lines, settings.latency),
     excursion: Excursion.new(settings.scratch_words),
+    policy: settings.policy,
+    throttles: List.filled(code_size, Throttle.new()),
     last_taken: List.filled(code_size, false),
     counts: Counts.new(code_size),
   }
@@ -64,11 +76,19 @@ inline fn Processor.time_load(
   access = @cache.read(address, now)
   @counts.waited += access.wait
   @counts.loads[position].runs += 1
-  if access.origin is some(origin) { @counts.loads[origin.load].useful += 1 }
+  if access.origin is some(origin) {
+    @counts.loads[origin.load].useful += 1
+    @throttles[origin.trigger].credit(origin.excursion)
+  }
+
   if not access.is_miss { return }
 
   @counts.loads[position].misses += 1
-  @run_ahead(state, code, position, now, now + access.wait)
+  if @throttles[position].admit(@policy) {
+    @run_ahead(state, code, position, now, now + access.wait)
+  } else {
+    @counts.loads[position].paused += 1
+  }
 }
 
 // The slow load has the cycle in which it missed and the one in which its word arrives. Each cycle
@@ -87,7 +107,8 @@ fn Processor.run_ahead(
     match @excursion.step(code, @last_taken, state.memory, @cache, now) {
       :nothing => {}
       :request(load, address) => {
-        @cache.request_early(address, now, Origin { load })
+        origin = Origin { load, trigger, excursion: @throttles[trigger].excursions }
+        @cache.request_early(address, now, origin)
         @counts.loads[load].requested += 1
       }
       :impossible(load, needs) => {

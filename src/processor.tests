@@ -1,7 +1,12 @@
 import ./assembler
 import ./counts { LoadCounts }
 
-const small = Settings { latency: 20, cache_lines: 16, scratch_words: 2 }
+const small = Settings {
+  latency: 20,
+  cache_lines: 16,
+  scratch_words: 2,
+  policy: Policy { patience: 2, pause: 3 },
+}
 
 fn measure(source: Str, settings: Settings = small, max_steps: Size = 10_000) -> Counts {
   program = assembler.assemble(".memory 4096\n{source}")
@@ -76,4 +81,23 @@ test "provisional stores and registers are thrown away" {
   expect processor.run(edit state, program.code, 100) == :halted(0)
   expect processor.counts.guessed_branches == 1
   expect state.memory == Machine.new(program).memory
+}
+
+test "a load whose excursions find nothing pauses, while one that helps others goes on" {
+  // Each pass stalls twice. Only the second load has another near enough behind it.
+  padding = "set r9, 0\n".repeat(20)
+  measured = measure("""
+    set r2, 160
+    again: load r3, [r1]
+    {padding}
+    load r4, [r1 + 1000]
+    load r5, [r1 + 2000]
+    {padding}
+    add r1, r1, 16
+    blt r1, r2, again
+    halt r1
+    """)
+  expect measured.loads[1] == LoadCounts { runs: 10, misses: 10, excursions: 4, paused: 6 }
+  expect measured.loads[22] == LoadCounts { runs: 10, misses: 10, excursions: 10 }
+  expect measured.loads[23] == LoadCounts { runs: 10, requested: 10, useful: 10 }
 }

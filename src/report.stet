@@ -1,7 +1,20 @@
 // Words a run's counts for a person to read.
 import unicode
-import ./counts { Counts }
+import ./counts { Counts, LoadCounts }
 import ./instruction { Instruction }
+
+table Column | align: unicode.Align {
+  at         | :right
+  load       | :left
+  runs       | :right
+  misses     | :right
+  excursions | :right
+  paused     | :right
+  useful     | :right
+  wasted     | :right
+  impossible | :right
+  needs      | :left
+}
 
 pub fn render(code: [Instruction], measured: Counts) -> Text {
   [timing(measured), totals(measured), load_table(code, measured)].join("\n")
@@ -30,6 +43,7 @@ fn totals(measured: Counts) -> Text {
     ("Excursions", measured.loads.sum(load => load.excursions)),
     ("  ended by a full scratch store", measured.scratch_overflows),
     ("  branches guessed", measured.guessed_branches),
+    ("Misses during a pause", measured.loads.sum(load => load.paused)),
   ])
 }
 
@@ -39,23 +53,31 @@ fn figures(rows: [(Str, Int)]) -> Text {
 }
 
 fn load_table(code: [Instruction], measured: Counts) -> Text {
-  var rows: List<List<Text>> = [
-    ["at", "load", "runs", "misses", "excursions", "useful", "wasted", "impossible", "needs"],
-  ]
-
+  var rows: List<List<Text>> = [Column.all.map(column => "{column.name}")]
   for position, load in measured.loads {
     if code[position].operation is not :load { continue }
-    numbers = [load.runs, load.misses, load.excursions, load.useful, load.wasted(), load.impossible]
-    var row: List<Text> = ["{position}", load_operands(code[position])]
-    row.append(numbers.map(number => number.with_commas()))
-    if load.needs is some(needed) {
-      row.push(if needed == position { "itself" } else { "load {needed}" })
-    }
-
-    rows.push(row)
+    rows.push(Column.all.map(column => cell(column, position, code[position], load)))
   }
 
-  unicode.format_table(rows, [:right, :left, :right, :right, :right, :right, :right, :right])
+  unicode.format_table(rows, Column.all.map(column => column.align))
+}
+
+fn cell(column: Column, position: Size, load: Instruction, tally: LoadCounts) -> Text {
+  match column {
+    :at => "{position}"
+    :load => load_operands(load)
+    :runs => tally.runs.with_commas()
+    :misses => tally.misses.with_commas()
+    :excursions => tally.excursions.with_commas()
+    :paused => tally.paused.with_commas()
+    :useful => tally.useful.with_commas()
+    :wasted => tally.wasted().with_commas()
+    :impossible => tally.impossible.with_commas()
+    :needs => match tally.needs {
+      some(needed) => if needed == position { "itself" } else { "load {needed}" }
+      none => ""
+    }
+  }
 }
 
 // Writes them as the assembler reads them.

@@ -1,5 +1,9 @@
+import random
 import ./assembler
 import ./counts { LoadCounts }
+import ./model { Model, Tally }
+import ./program { Program }
+import ./samples
 
 const small = Settings {
   latency: 20,
@@ -100,4 +104,54 @@ test "a load whose excursions find nothing pauses, while one that helps others g
   expect measured.loads[1] == LoadCounts { runs: 10, misses: 10, excursions: 4, paused: 6 }
   expect measured.loads[22] == LoadCounts { runs: 10, misses: 10, excursions: 10 }
   expect measured.loads[23] == LoadCounts { runs: 10, requested: 10, useful: 10 }
+}
+
+fn tally_of(load: LoadCounts) -> Tally {
+  Tally {
+    runs: load.runs,
+    misses: load.misses,
+    excursions: load.excursions,
+    paused: load.paused,
+    useful: load.useful,
+    wasted: load.wasted(),
+    impossible: load.impossible,
+    needs: load.needs,
+  }
+}
+
+fn compare_with_model(program: Program, settings: Settings, max_steps: Int) -> Counts {
+  var state = Machine.new(program), processor = Processor.new(settings, program.code.size)
+  var ahead = Model.new(program, settings, true), waiting = Model.new(program, settings, false)
+  ending = processor.run(edit state, program.code, max_steps)
+  expect ending == waiting.run(max_steps) and ending == ahead.run(max_steps)
+  expect state.memory == waiting.memory
+  expect state.registers[..] == waiting.words_in_registers()
+
+  measured = processor.counts
+  expect measured.cycles() == ahead.cycles
+  expect measured.baseline_cycles() == waiting.cycles
+  expect measured.loads.map(tally_of) == ahead.tallies
+  expect measured.guessed_branches == ahead.guesses
+  expect measured.scratch_overflows == ahead.overflows
+  measured
+}
+
+fn compare_sample(seed: Int) -> Counts {
+  var rng = random.new(seed)
+  program = samples.any_program(edit rng)
+  compare_with_model(program, samples.any_settings(edit rng), 400)
+}
+
+test "a random program's state and counts match the plain model's" (seed: u32) {
+  _ = compare_sample(seed)
+}
+
+test "the random programs reach every count" {
+  runs = List.filled_by(100, seed => compare_sample(seed))
+  expect runs.count(run => run.loads.any(load => load.useful > 0)) >= 20
+  expect runs.count(run => run.loads.any(load => load.wasted() > 0)) >= 20
+  expect runs.count(run => run.loads.any(load => load.impossible > 0)) >= 20
+  expect runs.count(run => run.loads.any(load => load.paused > 0)) >= 20
+  expect runs.count(run => run.guessed_branches > 0) >= 20
+  expect runs.count(run => run.scratch_overflows > 0) >= 10
 }

@@ -1,0 +1,234 @@
+// A slow and plain processor, for comparison. It shares only types with the real one. Unlike that,
+// it has one set of registers that it saves and restores, counts waste as lines are evicted, and
+// remembers every excursion.
+import ./instruction { Instruction, Word }
+import ./machine { Ending }
+import ./processor { Settings }
+import ./program { Program }
+
+pub data Tally {
+  runs: Int = 0,
+  misses: Int = 0,
+  excursions: Int = 0,
+  paused: Int = 0,
+  useful: Int = 0,
+  wasted: Int = 0,
+  impossible: Int = 0,
+  needs: Int? = none,
+}
+
+// If `missing` names a load, the word is meaningless.
+type Cell { word: Word, missing: Int? = none }
+
+type Request { load: Int, trip: Int }
+type Held { number: Int, arrives: Int, unread: Request? = none }
+type Trip { trigger: Int, was_useful: Bool = false, is_paid_for: Bool = false }
+
+pub type Model {
+  code: List<Instruction>,
+  settings: Settings,
+  runs_ahead: Bool,
+  registers: List<Cell>,
+  position: Int = 0,
+  lines: List<Held> = [],  // The least recently used is first.
+  trips: List<Trip> = [],
+  pauses: Map<Int, Int> = Map(),
+  taken: Map<Int, Bool> = Map(),
+  pub readonly memory: List<Word>,
+  pub readonly tallies: List<Tally>,
+  pub readonly cycles: Int = 0,
+  pub readonly guesses: Int = 0,
+  pub readonly overflows: Int = 0,
+}
+
+pub fn Model.new(program: Program, settings: Settings, runs_ahead: Bool) -> Model {
+  Model {
+    code: program.code,
+    settings,
+    runs_ahead,
+    registers: List.filled(16, Cell { word: 0 }),
+    memory: List.filled_by(program.memory_size, i => program.words.get(i) else 0),
+    tallies: List.filled(program.code.size, Tally {}),
+  }
+}
+
+pub fn Model.words_in_registers(self) -> List<Word> { @registers.map(cell => cell.word) }
+
+pub fn Model.run(edit self, max_steps: Int) -> Ending {
+  var ending: Ending? = none
+  for _ in 0..max_steps {
+    if ending is none { ending = @real_step() }
+  }
+
+  for held in @lines {
+    if held.unread is some(request) { @tallies[request.load].wasted += 1 }
+  }
+
+  ending else :out_of_steps
+}
+
+// The word that's written, the address, or for a branch 1 if it's taken.
+fn Model.evaluate(self, current: Instruction) -> Word {
+  x = i128(@registers[current.left].word)
+  y = i128(@registers[current.right].word)
+  z = (y + current.constant) % (1 << 32)
+  exact: i128 = match current.operation {
+    :add | :load | :store | :halt => x + z
+    :sub => x - z + (1 << 32)
+    :mul => x * z
+    :band => x & z
+    :bor => x | z
+    :bxor => x ^ z
+    :shl => x * Int(2).pow(Int(z % 32))
+    :shr => x / Int(2).pow(Int(z % 32))
+    :less => Int(x < z)
+    :beq => Int(x == y)
+    :bne => Int(x != y)
+    :blt => Int(x < y)
+    :bge => Int(x >= y)
+  }
+
+  Word(exact % (1 << 32))
+}
+
+fn Model.real_step(edit self) -> Ending? {
+  at = @position
+  current = @code.get(at) else return :no_instruction(at)
+  value = @evaluate(current)
+  if current.operation is :load | :store and value >= @memory.size {
+    return :bad_address(at, value)
+  }
+
+  if current.operation is :load { @wait_for(Int(value) / 16) }
+
+  @cycles += 1
+  @position += 1
+  match current.operation {
+    :halt => return :halted(@registers[current.subject].word)
+    :load => @registers[current.subject] = Cell { word: @memory[value] }
+    :store => @memory[value] = @registers[current.subject].word
+    :beq | :bne | :blt | :bge => {
+      @taken[at] = value == 1
+      if value == 1 { @position = current.constant }
+    }
+    else => @registers[current.subject] = Cell { word: value }
+  }
+
+  none
+}
+
+fn Model.wait_for(edit self, number: Int) {
+  @tallies[@position].runs += 1
+  if not @lines.any(held => held.number == number) {
+    @tallies[@position].misses += 1
+    @fetch(Held { number, arrives: @cycles + @settings.latency }, number)
+    if @runs_ahead and @may_run_ahead() { @run_ahead(number) }
+  }
+
+  held = @lines.remove(@lines.find_where(line => line.number == number) else panic("evicted"))
+  if held.unread is some(request) {
+    @tallies[request.load].useful += 1
+    @trips[request.trip].was_useful = true
+  }
+
+  @cycles = max(@cycles, held.arrives)
+  @lines.push(Held { ..held, unread: none })
+}
+
+fn Model.fetch(edit self, held: Held, awaited: Int) {
+  rows = @settings.cache_lines / 4
+  rivals = @lines.filter(line => line.number % rows == held.number % rows)
+  if rivals.size == 4 and rivals.first_where(line => line.number != awaited) is some(victim) {
+    if victim.unread is some(request) { @tallies[request.load].wasted += 1 }
+    @lines.retain(line => line.number != victim.number)
+  }
+
+  @lines.push(held)
+}
+
+fn Model.may_run_ahead(edit self) -> Bool {
+  at = @position
+  patience = @settings.policy.patience
+  own = @trips.filter(trip => trip.trigger == at and not trip.is_paid_for)
+  if own.size >= patience and not own.last_items(patience).any(trip => trip.was_useful) {
+    @pauses[at] = @settings.policy.pause
+    for edit trip in @trips {
+      if trip.trigger == at { trip.is_paid_for = true }
+    }
+  }
+
+  if (@pauses.get(at) else 0) == 0 { return true }
+  @pauses.get_or_insert(at, 0) -= 1
+  @tallies[at].paused += 1
+  false
+}
+
+fn Model.run_ahead(edit self, awaited: Int) {
+  saved = (copy @registers, @position)
+  @tallies[@position].excursions += 1
+  @trips.push(Trip { trigger: @position })
+  @registers[@code[@position].subject].missing = @position
+  @position += 1
+
+  var stores = Map<Word, Cell>()
+  arrives = @cycles + @settings.latency
+  @cycles += 1
+  while @cycles < arrives and @provisional_step(edit stores, awaited) { @cycles += 1 }
+  (@registers, @position) = saved
+}
+
+// Returns false if the excursion can't go on.
+fn Model.provisional_step(edit self, edit stores: Map<Word, Cell>, awaited: Int) -> Bool {
+  at = @position
+  current = @code.get(at) else return false
+  value = @evaluate(current)
+  missing = @registers[current.left].missing else @registers[current.right].missing
+  if current.operation is :load | :store and missing is none and value >= @memory.size {
+    return false
+  }
+
+  @position += 1
+  match current.operation {
+    :halt => return false
+    :load => {
+      if missing is not none {
+        @tallies[at].impossible += 1
+        @tallies[at].needs = missing
+      }
+
+      found = if missing is none {
+        stores.get(value) else @provisional_read(at, value, awaited)
+      } else {
+        none
+      }
+
+      @registers[current.subject] = found else Cell { word: 0, missing: at }
+    }
+    :store => if missing is none {
+      stores[value] = @registers[current.subject]
+      if stores.size > @settings.scratch_words {
+        @overflows += 1
+        return false
+      }
+    }
+    :beq | :bne | :blt | :bge => {
+      if missing is not none { @guesses += 1 }
+      taken = if missing is none { value == 1 } else { @taken.get(at) else false }
+      if taken { @position = current.constant }
+    }
+    else => @registers[current.subject] = Cell { word: value, missing }
+  }
+
+  true
+}
+
+fn Model.provisional_read(edit self, at: Int, address: Word, awaited: Int) -> Cell? {
+  number = Int(address) / 16
+  if @lines.first_where(line => line.number == number) is some(held) {
+    return if held.arrives <= @cycles { Cell { word: @memory[address] } } else { none }
+  }
+
+  unread = Request { load: at, trip: @trips.size - 1 }
+  @fetch(Held { number, arrives: @cycles + @settings.latency, unread }, awaited)
+  none
+}

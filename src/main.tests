@@ -1,7 +1,12 @@
 // These tests run the real main on a simulated machine.
 import server/scenarios {
   CommandResult, check_all_or_nothing, read_file, read_file_bytes, run_command, start_command,
+  write_file,
 }
+
+const postings: [u8] = embed "../examples/postings.asm"
+const chain: [u8] = embed "../examples/chain.asm"
+const bisect: [u8] = embed "../examples/bisect.asm"
 
 // `load r1, [0]` and `halt r1`, with 42 in the only word of memory.
 const answer: List<u8> = concat([
@@ -109,4 +114,63 @@ test "a refused source leaves the output as it was" with scenarios {
 
 test "a crash never leaves part of a byte program" with scenarios {
   with_tool(() => check_all_or_nothing("assemble source -o notes"))
+}
+
+// The step limit stops a damaged copy of the example from running forever.
+fn report_for(example: [u8], options: Str = "") -> Text {
+  write_file("example", example)
+  expect run_command("assemble example -o made") == CommandResult {}
+  result = run_command("run made --max-steps 500000 {options}")
+  expect result.exit_code == 0
+  result.stdout
+}
+
+// Returns the words of the report's line that starts with `label`, without the label.
+fn line_of(printed: Str, label: Str) -> Text {
+  line =
+    printed.lines().first_where(each_line => each_line.starts_with(label)) else panic("{label}")
+  line.trim_prefix(label).words().list().join(" ")
+}
+
+test "a posting list's lookups overlap" with scenarios {
+  with_tool(() => {
+    printed = report_for(postings)
+    expect line_of(printed, "Answer:") == "254872"
+    expect line_of(printed, "Running ahead is") == "6.78 times as fast."
+    expect line_of(printed, " 9") == "r3, [r2 + 2048] 2,000 125 125 0 1,875 0 516 load 8"
+  })
+}
+
+test "a linked list's lookups can't overlap, so its load is mostly paused" with scenarios {
+  with_tool(() => {
+    printed = report_for(chain)
+    expect line_of(printed, "Answer:") == "254872"
+    expect line_of(printed, "Useful early requests") == "0"
+    expect line_of(printed, "11").ends_with(" itself")
+
+    // Its 2,000 misses are 55 rounds of 4 excursions and 32 paused misses, and 20 more.
+    expect line_of(printed, "Excursions") == "224"
+    expect line_of(printed, "Misses during a pause") == "1,776"
+    expect line_of(report_for(chain, "--patience 1 --pause 9"), "Excursions") == "200"
+  })
+}
+
+test "a binary search wastes most of its requests" with scenarios {
+  with_tool(() => {
+    printed = report_for(bisect)
+    expect line_of(printed, "Answer:") == "65535492"
+    expect line_of(printed, "Useful early requests") == "3,568"
+    expect line_of(printed, "Wasted early requests") == "46,254"
+  })
+}
+
+test "the cache and the scratch store have the sizes that are asked for" with scenarios {
+  stores = ".memory 99\nload r1, [0]\nstore r1, [1]\nhalt r1"
+  with_tool(() => {
+    expect line_of(report_for(stores, "--scratch-words 0"), "  ended by a full scratch store")
+      == "1"
+    expect line_of(report_for(stores, "--scratch-words 1"), "  ended by a full scratch store")
+      == "0"
+    expect line_of(report_for(postings, "--cache-lines 4"), "Wasted early requests") != "0"
+  })
 }

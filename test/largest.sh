@@ -1,0 +1,36 @@
+#!/bin/sh
+# Runs the built program, $PROGRAM, with the largest memory, cache, latency and scratch store, and
+# with a million instructions of code.
+set -eu
+
+cat > sweep.asm <<'END'
+size = 16777216
+.memory size
+        set r15, size
+fill:   store r1, [r1]
+        add r1, r1, 1
+        blt r1, r15, fill
+next:   load r3, [r2 + 15]
+        add r4, r4, r3
+        add r2, r2, 16
+        blt r2, r15, next
+        halt r4
+END
+"$PROGRAM" assemble sweep.asm -o sweep.bin
+"$PROGRAM" run sweep.bin --latency 1000000 --cache-lines 1048576 --scratch-words 64 > out
+
+# There are 2^20 lines. An excursion passes 249,999 loads, so five of the loads miss.
+lines=1048576
+grep -qx "Answer: $(( (8 * lines * (lines - 1) + 15 * lines) % 4294967296 ))" out
+grep -qx 'Useful early requests  *1,048,571' out
+grep -qx 'Wasted early requests  *0' out
+
+awk 'BEGIN {
+  print ".memory 16777216"
+  for (i = 0; i < 1000000; i++) print "at" i ": load r1, [" i * 16 "]"
+  print "halt r1"
+}' > long.asm
+"$PROGRAM" assemble long.asm -o long.bin
+"$PROGRAM" run long.bin > out
+grep -qx 'Useful early requests  *990,000' out
+[ "$(grep -c ' r1, \[' out)" = 1000000 ]

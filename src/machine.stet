@@ -46,11 +46,13 @@ pub inline fn Machine.step(edit self, code: [Instruction]) -> Event {
   }
 }
 
-// Runs the code as a processor with no cache and no excursions would.
-pub fn Machine.run(edit self, code: [Instruction], max_steps: Int) -> Ending {
+// Returns how the program ends, and the machine as it's left, on a processor with no cache and no
+// excursions. The real processor is proved against this.
+pub fn plain_run(start: Machine, code: [Instruction], max_steps: Int) -> (Ending, Machine) {
+  var state = start
   for _ in 0..max_steps {
-    if @step(code) is :ended(ending) { return ending }
+    if state.step(code) is :ended(ending) { return (ending, state) }
   }
 
-  :out_of_steps
+  (:out_of_steps, state)
 }

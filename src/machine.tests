@@ -1,6 +1,5 @@
 fn ending_of(code: List<Instruction>, max_steps: Int = 100) -> Ending {
-  var machine = Machine.new(Program { code, memory_size: 4, words: [10, 20, 30] })
-  machine.run(code, max_steps)
+  plain_run(Machine.new(Program { code, memory_size: 4, words: [10, 20, 30] }), code, max_steps).0
 }
 
 // Adds up memory's four words, and passes the total through the last one.

@@ -3,7 +3,7 @@ import ./cache { Cache, Cycle, Latency, LineCount, Origin }
 import ./counts { Counts }
 import ./excursion { Excursion }
 import ./instruction { Instruction, Word }
-import ./machine { Ending, Machine }
+import ./machine { Ending, Machine, plain_run }
 import ./scratch { Capacity }
 import ./throttle { Policy, Throttle }
 
@@ -44,7 +44,15 @@ pub fn Processor.run(
   code: [Instruction],
   max_steps: Int,
 ) -> Ending {
+  // Running ahead never changes the answer, the registers or memory.
+  claim (result, state) == plain_run(old state, code, max_steps)
+
+  // However long the program runs, neither its excursions nor their counts need more memory.
+  claim never allocates
+
   for step in 0..max_steps {
+    invariant state == plain_run.given(old state, code, max_steps).after(step).state
+
     position = state.position
     match state.step(code) {
       :ran => {}

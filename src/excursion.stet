@@ -44,6 +44,20 @@ pub inline fn Excursion.step(
   lines: Cache,
   now: Cycle,
 ) -> Finding {
+  // A load is impossible just if a register in its address is unknown. Otherwise it's requested
+  // just if its address is in memory, and neither the scratch store nor the cache has it.
+  claim match (old self).next_address(code) {
+    some(:unknown(needs)) => result == :impossible(old @position, needs)
+    some(:known(address)) => if address < memory.size
+        and (old @stores).get(address) is none
+        and lines.arrival(address) is none {
+      result == :request(old @position, address)
+    } else {
+      result is :nothing | :program_end
+    }
+    none => result is not (:request(_, _) | :impossible(_, _))
+  }
+
   position = @position
   current = code.get(position) else return :program_end
   @position += 1
@@ -119,4 +133,57 @@ inline fn Excursion.load(
   has_arrived = arrival is some(cycle) and cycle <= now
   @registers[subject] = if has_arrived { :known(memory[address]) } else { :unknown(position) }
   if arrival is none { :request(position, address) } else { :nothing }
+}
+
+// The address of the next instruction, if that's a load.
+spec fn Excursion.next_address(self, code: [Instruction]) -> Value? {
+  next = try code.get(@position)
+  if next.operation is not :load { return none }
+  match (@registers[next.left], @registers[next.right]) {
+    (:known(left), :known(right)) => :known(left +% right +% next.constant)
+    (:unknown(needs), _) | (_, :unknown(needs)) => :unknown(needs)
+  }
+}
+
+// The next two functions are never called. They prove that an excursion can't depend on a word
+// that it doesn't have yet, by changing those words and getting the same outcome.
+
+pub fn begin_ignores_the_missing_word(
+  ahead: Excursion,
+  state: Machine,
+  load: Size,
+  missing: Register,
+  other_word: Word,
+) -> Bool {
+  claim result
+
+  var first = ahead, second = ahead, changed = state
+  changed.registers[missing] = other_word
+  first.begin(state, load, missing)
+  second.begin(changed, load, missing)
+  first == second
+}
+
+pub fn step_ignores_words_that_have_not_arrived(
+  ahead: Excursion,
+  code: [Instruction],
+  last_taken: [Bool],
+  memory: [Word],
+  other_memory: [Word],
+  lines: Cache,
+  now: Cycle,
+) -> Bool {
+  proved require memory.size == other_memory.size
+  proved require every address: Word {
+    if address < memory.size and lines.arrival(address) is some(cycle) and cycle <= now {
+      memory[address] == other_memory[address]
+    }
+  }
+
+  claim result
+
+  var first = ahead, second = ahead
+  finding = first.step(code, last_taken, memory, lines, now)
+  other_finding = second.step(code, last_taken, other_memory, lines, now)
+  finding == other_finding and first == second
 }

@@ -23,6 +23,11 @@ pub inline fn Scratch.get(self, address: Word) -> Value? { @values[try @slot_of(
 // Returns false if there's no room. It never drops an earlier store to make some, because a later
 // load would then take a stale word from memory, even in place of an unknown one.
 pub fn Scratch.put(edit self, address: Word, value: Value) -> Bool {
+  claim result == ((old self).get(address) is not none or old @size < @capacity)
+  claim every other: Word {
+    @get(other) == if result and other == address { value } else { (old self).get(other) }
+  }
+
   if @slot_of(address) is some(slot) {
     @values[slot] = value
     return true
@@ -35,6 +40,10 @@ pub fn Scratch.put(edit self, address: Word, value: Value) -> Bool {
   true
 }
 
-pub fn Scratch.clear(edit self) { @size = 0 }
+pub fn Scratch.clear(edit self) {
+  claim every address: Word { @get(address) is none }
+
+  @size = 0
+}
 
 inline fn Scratch.slot_of(self, address: Word) -> Int? { @addresses[..@size].find(address) }

@@ -18,6 +18,9 @@ pub fn Throttle.new() -> Throttle { Throttle {} }
 
 // Records a miss, and returns whether it starts an excursion.
 pub fn Throttle.admit(edit self, policy: Policy) -> Bool {
+  // A load is only held back in a pause, which only begins when its patience has run out.
+  claim result or old @pause_left > 0 or old @excursions - old @excused >= policy.patience
+
   if @excursions - @excused >= policy.patience {
     @pause_left = policy.pause
     @excused = @excursions
@@ -37,4 +40,25 @@ pub fn Throttle.credit(edit self, excursion: Int) {
   require excursion <= @excursions
 
   @excused = max(@excused, excursion)
+}
+
+// This is never called. It proves that a load that has run out of patience sits out exactly the set
+// number of misses, whichever of its excursions are credited meanwhile, and then starts another.
+pub fn pause_is_exact(edit throttle: Throttle, policy: Policy, credited: [Int]) -> Bool {
+  proved require throttle.excursions - throttle.excused >= policy.patience
+  proved require credited.size == policy.pause
+  claim result
+
+  for passed, excursion in credited {
+    invariant if passed == 0 {
+      throttle == old throttle
+    } else {
+      throttle.pause_left == policy.pause - passed and throttle.excused == throttle.excursions
+    }
+
+    if throttle.admit(policy) { return false }
+    throttle.credit(excursion)
+  }
+
+  throttle.admit(policy)
 }

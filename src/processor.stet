@@ -44,6 +44,8 @@ pub fn Processor.run(
   code: [Instruction],
   max_steps: Int,
 ) -> Ending {
+  require @counts.instructions == 0  // The clock starts at zero, so a Processor is for one run.
+
   // Running ahead never changes the answer, the registers or memory.
   claim (result, state) == plain_run(old state, code, max_steps)
 

@@ -155,3 +155,24 @@ test "the random programs reach every count" {
   expect runs.count(run => run.guessed_branches > 0) >= 20
   expect runs.count(run => run.scratch_overflows > 0) >= 10
 }
+
+// Most of these fault or leave the code, often in the middle of an excursion.
+test "any instructions at all match the plain model" (code: List<Instruction>, words: [Word; 8]) {
+  first = Instruction { operation: :load, subject: 1 }
+  program = Program { code: [first] + code, memory_size: 64, words: copy words[..] }
+  _ = compare_with_model(program, small, 200)
+}
+
+test "with an empty cache, an excursion's requests don't depend on memory" (seed: u32) {
+  var rng = random.new(seed)
+  settings = samples.any_settings(edit rng)
+  code = [Instruction { operation: :load, subject: 2 }] + samples.any_program(edit rng).code
+
+  var first = Processor.new(settings, code.size), second = Processor.new(settings, code.size)
+  var state = Machine.new(samples.any_program(edit rng))
+  var other_state = Machine.new(samples.any_program(edit rng))
+  _ = first.run(edit state, code, 1)
+  _ = second.run(edit other_state, code, 1)
+  expect first.counts.loads[0].excursions == 1
+  expect first == second
+}

@@ -1,7 +1,6 @@
 // Provisional execution, while a load waits for memory. It works on its own copy of the registers
 // and can only read the machine, so the real registers are the saved ones, and dropping the copy
 // restores them.
-import arrays
 import ./cache { Cache, Cycle }
 import ./instruction { Instruction, Register, Word, register_count }
 import ./machine { Machine }
@@ -29,7 +28,7 @@ pub fn Excursion.new(scratch_capacity: Capacity) -> Excursion {
 // Starts from the slow load at `load`, and forgets any earlier excursion. The emulator has already
 // put the load's word in `missing`, but the processor doesn't have it yet.
 pub fn Excursion.begin(edit self, state: Machine, load: Size, missing: Register) {
-  @registers = arrays.map(state.registers, word => Value.known(word))
+  for register, word in state.registers { @registers[register] = :known(word) }
   @registers[missing] = :unknown(load)
   @position = load + 1
   @stores.clear()

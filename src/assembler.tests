@@ -40,6 +40,13 @@ test mistake_in {
   "\n\nfly r1"                               => (3, :unknown_operation)
   "halt"                                     => (1, :operand_count)
   "add r1, r2"                               => (1, :operand_count)
+  ".memory"                                  => (1, :operand_count)
+  "set r1"                                   => (1, :operand_count)
+  "jump"                                     => (1, :operand_count)
+  "load r1"                                  => (1, :operand_count)
+  "beq r1, 0"                                => (1, :operand_count)
+  ": halt r1"                                => (1, :bad_name)
+  ".words 1"                                 => (1, :too_much_data)
   "halt r16"                                 => (1, :not_a_register)
   "add r1, 5, r2"                            => (1, :not_a_register)
   "jump nowhere"                             => (1, :not_a_constant)

@@ -63,6 +63,20 @@ test "a program that doesn't halt has a report and no answer" with scenarios {
   })
 }
 
+test "a fault is explained" with scenarios {
+  (text, reason) = each(
+    ("set r1, 7\nload r2, [r1]", "instruction 1 used address 7, which is outside memory"),
+    ("", "there is no instruction 0"),
+  )
+
+  with_tool(() => {
+    write_file("faulty", text)
+    expect run_command("assemble faulty -o made") == CommandResult {}
+    result = run_command("run made --max-steps 9")
+    expect result.exit_code == 1 and result.stderr == "runahead: {reason}\n"
+  })
+}
+
 test "a setting that's out of range is refused" with scenarios {
   option = each(
     "--latency 0",

@@ -17,3 +17,24 @@
 5. Provisional stores never take more room than the scratch store has, and a provisional load never
    misses one that was made to its address.
 6. No program file, however damaged, crashes the emulator.
+
+## Other rules that a user would notice
+- Every instruction takes one cycle, and a load first waits for its line. Restoring the registers is
+  free, so an excursion runs at most one instruction fewer than the latency.
+- Memory serves any number of requests at once. A wasted one only costs the line that it evicts.
+- A store never waits, and doesn't bring its line into the cache.
+- A real load whose line is already on its way waits for the rest of the time. Its request counts as
+  useful, and it isn't a miss, so it starts no excursion.
+- The least recently used line is evicted, but never the one being waited for. Only a request or a
+  real load counts as a use.
+- A branch that has never really run is guessed not taken.
+- A provisional store to an unknown address is skipped, so a later provisional load may read the old
+  word and waste a request.
+- An excursion ends early at a halt, at a fault, or at a store that the scratch store has no room
+  for. A provisional fault is neither reported nor counted.
+- A calculation with an unknown operand is unknown, even `band r1, r2, 0`.
+- An excursion counts as fruitless until a real load reads a line that it requested. If that happens
+  during a pause, the pause goes on. After a pause, the load has its full patience again.
+- A program that writes to r0 is refused. An instruction that faults isn't counted.
+- A label can be used before it's defined, except in a `name = …` line, which sees only earlier names.
+- `assemble` refuses to overwrite its source, and replaces its output whole or not at all.

@@ -1,3 +1,99 @@
 # runahead
 
-An emulator that keeps executing provisionally while a load is stalled. SPEC.md says what it is for.
+Shows why some lookups overlap their memory delays and others can't. It runs byte programs on an
+invented processor that doesn't sit still at a slow load. The processor saves its registers, marks
+the missing value unknown, and carries on just to request more data early. When the load returns, it
+throws that *excursion* away and resumes.
+
+    stet build -o tmp/runahead
+    tmp/runahead assemble examples/postings.asm -o tmp/postings.bin
+    tmp/runahead run tmp/postings.bin
+
+```
+Answer: 254872
+
+Instructions            22,003
+Cycles, running ahead   34,603
+Cycles, only waiting   234,503
+Running ahead is 6.78 times as fast.
+
+Useful early requests            1,999
+Wasted early requests                0
+Impossible early requests          516
+Excursions                         126
+  ended by a full scratch store      0
+  branches guessed                   0
+Misses during a pause                0
+
+at  load              runs  misses  excursions  paused  useful  wasted  impossible  needs
+ 8  r2, [r1]         2,000       1           1       0     124       0           0
+ 9  r3, [r2 + 2048]  2,000     125         125       0   1,875       0         516  load 8
+```
+
+| Example | Lookup | Speed | Why |
+|-|-|-|-|
+| postings.asm | A posting list | 6.78x | The addresses don't depend on each other |
+| chain.asm | The same sum, from a linked list | 1.00x | The load needs itself, so every request is impossible |
+| bisect.asm | Binary search | 1.13x | Each step is a guess, so most requests are wasted |
+
+## Reading the report
+The table has a row for each load, and `at` is its position in the code, counting from 0.
+
+| Column | It counts |
+|-|-|
+| runs, misses | Real executions, and those whose line was neither in the cache nor on its way |
+| excursions, paused | Its misses that started an excursion, and those that didn't |
+| useful | Early requests for this load whose line a real load went on to read |
+| wasted | Those whose line was evicted first, or was never read |
+| impossible | Times that an excursion met this load and didn't know its address |
+| needs | The load whose value that address lacked, the last time |
+
+## Options of `run`
+| Option | Default | Meaning |
+|-|-|-|
+| `--latency` | 100 | Cycles that memory takes to answer, from 1 to 1,000,000 |
+| `--cache-lines` | 512 | Lines of 16 words in the four-way cache, a power of two from 4 to 2^20 |
+| `--scratch-words` | 16 | Addresses that one excursion can store to, up to 64 |
+| `--patience` | 4 | A load is paused after this many excursions in a row that found nothing useful |
+| `--pause` | 32 | How many of that load's misses the pause lasts. 0 turns pauses off |
+| `--max-steps` | no limit | Gives up after this many real instructions |
+
+The exit code is 0 if the program halted, 1 if it faulted or ran out of steps (the report is still
+printed), 2 for a bad option or file, and 3 if output couldn't be written.
+
+## Writing programs
+There are 16 registers of 32 bits, and r0 is always zero. Memory is up to 2^24 words, and an address
+counts words. Arithmetic wraps, comparisons are unsigned, and a shift's count is taken modulo 32.
+
+| Opcode | Write | Meaning |
+|-|-|-|
+| 0 | `halt r1` | Stops, with r1 as the answer |
+| 1, 2 | `load r1, [r2 + r3 + 5]`, `store` | Reads or writes r1. Any part of the address can be left out |
+| 3 to 11 | `add r1, r2, r3 + 5`, `sub`, `mul`, `band`, `bor`, `bxor`, `shl`, `shr`, `less` | Sets r1 from r2 and the last operand, which is a register, a constant or their sum. `less` gives 1 or 0 |
+| 12 to 15 | `beq r2, r3, label`, `bne`, `blt`, `bge` | Branches if r2 is =, ≠, < or ≥ r3 |
+| | `set r1, 5`, `jump label` | Short for `add r1, r0, 5` and `beq r0, r0, label` |
+| | `.memory 1000`, then `.words 1, 2, 3` | Memory's size, and its contents from address 0 on. The rest is zero |
+| | `label:`, `name = 0x10`, `; comment` | A constant is a sum of numbers and names, such as `name + -1` |
+
+A byte program is `RUNA`, the number of instructions, memory's size in words, the instructions, and
+then memory's first words, to the end of the file. So you can append an index of your own to one
+with `cat`. An instruction is its opcode, a byte each for the registers that are called r1, r2 and r3
+above, and its constant. Numbers are 32 bits, little-endian.
+
+## What's proved
+- A run ends with the same answer or fault, registers and memory as it would with no cache and no
+  excursions. Both runs share the code for what an instruction means, which is only tested.
+- A provisional load is impossible just if a register in its address is unknown, and then asks for
+  nothing. Otherwise it asks for exactly its address, if that's in memory and isn't already held.
+- Neither the start of an excursion nor any step of it depends on a word that the cache says hasn't
+  arrived. The cache's arrival times, and the loop that passes requests to it, are only tested.
+- The scratch store returns the last value put at each address, and refuses only a new address when
+  it's full. A run allocates no memory once it has started.
+- A load is only paused once it has run out of patience. It then sits out exactly the set number of
+  misses, and starts an excursion at the next. Deciding which excursions were useful is only tested.
+- Decoding a file never crashes, whatever its bytes.
+
+## What's only tested
+Cycles and all the report's counts are compared with a slow, plain model of the processor, on random
+programs. The assembler, the report's text and the command line have example tests. That no valid
+program crashes the emulator is tested too, and its indexes and counters are checked as it runs.

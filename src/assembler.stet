@@ -23,25 +23,35 @@ type Names = Map<Text, Word>
 // An instruction or a directive, without its label and comment.
 type Statement { line_number: Int, verb: Str, operands: List<Str> }
 
+// A `name = constant` line, or a label.
+type Definition { line_number: Int, name: Str, meaning: Meaning }
+type Meaning = constant(Str) | place(index: Size)
+
+// A source's lines, before any name has a value.
+type Outline {
+  definitions: List<Definition> = [],
+  statements: List<Statement> = [],
+
+  // What a label can stand for, in the source's order: each instruction's position, the address at
+  // which each `.words` line begins, and lastly the position past the code.
+  places: List<Word> = [],
+}
+
 // The registers and constants of an operand such as `r1 + r2 + table`.
 type Sum { registers: List<Register>, constant: Word }
 
 pub fn assemble(source: Str) -> Program {
-  // The first pass finds every name, so that a branch can refer to a later label.
-  var names = Names(), statements = List<Statement>(), position: Word = 0
-  for index, line in source.lines() {
-    line_number = index + 1
-    text = define_names(edit names, line.cut(';').0.trim(), position) catch problem {
-      fail Mistake { line_number, problem }
+  // A label's value depends on the lines below it, so no name is defined until all have been read.
+  outline = Outline.parse(source)
+  var names = Names()
+  for definition in outline.definitions {
+    define(edit names, definition.name, outline.value_of(definition.meaning, names)) catch problem {
+      fail Mistake { line_number: definition.line_number, problem }
     }
-
-    if text.is_empty() { continue }
-    statements.push(Statement.parse(line_number, text))
-    if not text.starts_with(".") { position += 1 }
   }
 
   var parts = Parts {}
-  for statement in statements {
+  for statement in outline.statements {
     parts.add(statement, names) catch problem {
       fail Mistake { line_number: statement.line_number, problem }
     }
@@ -50,17 +60,48 @@ pub fn assemble(source: Str) -> Program {
   Program { code: parts.code, memory_size: parts.memory_size else 0, words: parts.words }
 }
 
+// Refuses nothing, so that mistakes are reported in the order that `assemble` meets them.
+fn Outline.parse(source: Str) -> Outline {
+  var outline = Outline {}, position: Word = 0, address: Word = 0
+  for index, line in source.lines() {
+    line_number = index + 1
+    text = outline.add_definition(line_number, line.cut(';').0.trim())
+    if text.is_empty() { continue }
+
+    statement = Statement.parse(line_number, text)
+    if statement.verb == ".words" {
+      outline.places.push(address)
+      address += Word(statement.operands.size)
+    } else if not text.starts_with(".") {
+      outline.places.push(position)
+      position += 1
+    }
+
+    outline.statements.push(statement)
+  }
+
+  outline.places.push(position)
+  outline
+}
+
 // Handles `name = constant` and `label:`, and returns what's left of the line.
-fn define_names(edit names: Names, line: Str, position: Word) -> Str {
+fn Outline.add_definition(edit self, line_number: Int, take line: Str) -> Str {
   if line.cut('=') is (name, some(value)) {
-    word = parse_constant(value, names)
-    define(edit names, name.trim(), word)
+    @definitions.push(Definition { line_number, name: name.trim(), meaning: :constant(value) })
     return line[line.size..]
   }
 
+  // A label names the next place to be added.
   (label, some(rest)) = line.cut(':') else return line
-  define(edit names, label.trim(), position)
+  @definitions.push(Definition { line_number, name: label.trim(), meaning: :place(@places.size) })
   rest.trim()
+}
+
+fn Outline.value_of(self, meaning: Meaning, names: Names) -> Word {
+  match meaning {
+    :constant(text) => parse_constant(text, names)
+    :place(index) => @places[index]
+  }
 }
 
 fn define(edit names: Names, name: Str, value: Word) {

@@ -62,4 +62,9 @@ test mistake_in {
   ".memory 16777217"                         => (1, :bad_memory_size)
   ".memory 16777216\n.memory 1"              => (2, :bad_memory_size)
   ".memory 2\n.words 1, 2\n.words 3"         => (3, :too_much_data)
+  "a = b\nb: .words"                         => (1, :not_a_constant)
+  "a: .words 1\n.memory 1"                   => (1, :too_much_data)
+  "a:\na: .words"                            => (2, :repeated_name)
+  "2nd:\na = b\n.words"                      => (1, :bad_name)
+  "fly r1\n2nd: .words"                      => (2, :bad_name)
 }

@@ -1,6 +1,6 @@
 #!/bin/sh
-# Runs the built program, $PROGRAM, with the largest memory, cache, latency and scratch store, and
-# with a million instructions of code.
+# Runs the built program, $PROGRAM, with the largest memory, cache, latency and scratch store, with
+# a million instructions of code, and with a memory that's full of labeled data.
 set -eu
 
 cat > sweep.asm <<'END'
@@ -34,3 +34,15 @@ awk 'BEGIN {
 "$PROGRAM" run long.bin > out
 grep -qx 'Useful early requests  *990,000' out
 [ "$(grep -c ' r1, \[' out)" = 1000000 ]
+
+# Each of a million labeled lines points to the next, and the last label is just past memory.
+awk -v lines=$lines 'BEGIN {
+  print ".memory end"
+  print "set r1, at0\nset r3, end"
+  print "next: load r1, [r1]\nadd r2, r2, 1\nbne r1, r3, next\nhalt r2"
+  for (i = 0; i < lines; i++) print "at" i ": .words at" i + 1 ",0,0,0,0,0,0,0,0,0,0,0,0,0,0,0"
+  print "at" lines ":\nend: .words"
+}' > full.asm
+"$PROGRAM" assemble full.asm -o full.bin
+"$PROGRAM" run full.bin --max-steps 4000000 > out
+grep -qx "Answer: $lines" out

@@ -75,6 +75,26 @@ counts words. Arithmetic wraps, comparisons are unsigned, and a shift's count is
 | | `.memory 1000`, then `.words 1, 2, 3` | Memory's size, and its contents from address 0 on. The rest is zero |
 | | `label:`, `name = 0x10`, `; comment` | A constant is a sum of numbers and names, such as `name + -1` |
 
+A label names the first instruction or `.words` line that's on its own line or below it. Blank lines,
+comments, other labels, `name = …` lines and `.memory` are passed over.
+
+| If it names | The label is |
+|-|-|
+| a `.words` line | The address at which that line's words begin. The line may have none, so `end: .words` is the address just past the data above it |
+| an instruction | That instruction's position, counting from 0 |
+| neither | The position just past the last instruction |
+
+Data may come before, between or after the instructions, but its words have to be below `.memory`.
+A label is the same plain number wherever it's used: in an address, a constant, a `.words` line, or
+a `name = …` line below the label.
+
+    .memory 64
+    postings: .words 2, 0            ; postings is 0
+    lengths:  .words 100, 200, 300   ; lengths is 2
+    load r1, [postings]
+    load r2, [r1 + lengths]
+    halt r2                          ; The answer is 300.
+
 A byte program is `RUNA`, the number of instructions, memory's size in words, the instructions, and
 then memory's first words, to the end of the file. So you can append an index of your own to one
 with `cat`. An instruction is its opcode, a byte each for the registers that are called r1, r2 and r3
@@ -95,5 +115,7 @@ above, and its constant. Numbers are 32 bits, little-endian.
 
 ## What's only tested
 Cycles and all the report's counts are compared with a slow, plain model of the processor, on random
-programs. The assembler, the report's text and the command line have example tests. That no valid
-program crashes the emulator is tested too, and its indexes and counters are checked as it runs.
+programs. What each label stands for is compared with a plain model too, on generated sources, and
+others are run to check that a load from a label gives its first word. The rest of the assembler, the
+report's text and the command line have example tests. That no valid program crashes the emulator is
+tested too, and its indexes and counters are checked as it runs.

@@ -1,12 +1,7 @@
 # Notes
 
 ## Open questions about the spec
-- **Whose misses end a load's pause?** The spec says "until a set number of misses has passed". We
-  count that load's own misses, so that one load's pause doesn't depend on how busy the others are.
-- **What is the scratch store for?** We read it as the place where provisional stores go. The counts
-  in the report also take a fixed amount of memory, however long the program runs.
-- **What happens at a branch on an unknown value?** The spec doesn't say. We guess that it goes the
-  way it last really went, since stopping there would hide the wasted requests of a search.
+None.
 
 ## Rules that must always hold
 1. Running ahead never changes my program's answer, its registers or its memory.
@@ -17,6 +12,9 @@
 5. Provisional stores never take more room than the scratch store has, and a provisional load never
    misses one that was made to its address.
 6. No program file, however damaged, crashes the emulator.
+7. Loading from a label on data gives me the first word that I wrote there, however my code and data
+   are ordered, unless I've stored over it.
+8. A source with no label on data keeps its bytes from one version of the assembler to the next.
 
 ## Other rules that a user would notice
 - Every instruction takes one cycle, and a load first waits for its line. Restoring the registers is
@@ -27,12 +25,15 @@
   useful, and it isn't a miss, so it starts no excursion.
 - The least recently used line is evicted, but never the one being waited for. Only a request or a
   real load counts as a use.
-- A branch that has never really run is guessed not taken.
+- A branch on an unknown value is guessed to go as it last really did. One that has never really run
+  is guessed not taken.
+- The scratch store holds an excursion's provisional stores.
 - A provisional store to an unknown address is skipped, so a later provisional load may read the old
   word and waste a request.
 - An excursion ends early at a halt, at a fault, or at a store that the scratch store has no room
   for. A provisional fault is neither reported nor counted.
 - A calculation with an unknown operand is unknown, even `band r1, r2, 0`.
+- A pause counts that load's own misses, and not those of other loads.
 - An excursion counts as fruitless until a real load reads a line that it requested. If that happens
   during a pause, the pause goes on. After a pause, the load has its full patience again.
 - A program that writes to r0 is refused. An instruction that faults isn't counted.

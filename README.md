@@ -105,6 +105,11 @@ above, and its constant. Numbers are 32 bits, little-endian.
   excursions. Both runs share the code for what an instruction means, which is only tested.
 - A provisional load is impossible just if a register in its address is unknown, and then asks for
   nothing. Otherwise it asks for exactly its address, if that's in memory and isn't already held.
+- A calculation is unknown just if one of its operands is. A provisional load takes what was stored
+  at its address, known or not, or else memory's word if that has arrived, and is otherwise unknown.
+- No known value is stale or made up. If the real machine has the words that an excursion knows, it
+  still has them after a step of each, whatever the unknown words are. The two only part at a guessed
+  branch, or at a store whose address is unknown.
 - Neither the start of an excursion nor any step of it depends on a word that the cache says hasn't
   arrived. The cache's arrival times, and the loop that passes requests to it, are only tested.
 - The scratch store returns the last value put at each address, and refuses only a new address when

@@ -3,7 +3,7 @@
 // restores them.
 import ./cache { Cache, Cycle }
 import ./instruction { Instruction, Register, Word, register_count }
-import ./machine { Machine }
+import ./machine { Event, Machine }
 import ./scratch { Capacity, Scratch, Value }
 
 pub type Excursion { registers: [Value; register_count], position: Size, stores: Scratch }
@@ -28,6 +28,14 @@ pub fn Excursion.new(scratch_capacity: Capacity) -> Excursion {
 // Starts from the slow load at `load`, and forgets any earlier excursion. The emulator has already
 // put the load's word in `missing`, but the processor doesn't have it yet.
 pub fn Excursion.begin(edit self, state: Machine, load: Size, missing: Register) {
+  claim every register in 0..register_count {
+    @registers[register]
+      == if register == missing { :unknown(load) } else { :known(state.registers[register]) }
+  }
+
+  claim @position == load + 1
+  claim every address: Word { @stores.get(address) is none }
+
   for register, word in state.registers { @registers[register] = :known(word) }
   @registers[missing] = :unknown(load)
   @position = load + 1
@@ -55,6 +63,36 @@ pub inline fn Excursion.step(
       result is :nothing | :program_end
     }
     none => result is not (:request(_, _) | :impossible(_, _))
+  }
+
+  // A calculation is unknown just if one of its operands is.
+  claim if code.get(old @position) is some(next) and next.operation.kind is :calculate {
+    (@registers[next.subject] is :known(_)) == (old self).knows_operands(next)
+  }
+
+  // A load takes what was stored at its address, or else memory's word if that has arrived.
+  claim if code.get(old @position) is some(next) and result is not :program_end {
+    match (old self).next_address(code) {
+      some(:known(address)) => @registers[next.subject] == match (old @stores).get(address) {
+        some(stored) => stored
+        none => if has_arrived(lines, address, now) {
+          :known(memory[address])
+        } else {
+          :unknown(old @position)
+        }
+      }
+      some(:unknown(_)) => @registers[next.subject] is :unknown(_)
+      none => true
+    }
+  }
+
+  // A store to a known address is kept, even if its value is unknown, or else the excursion ends.
+  // Nothing else changes the scratch store.
+  claim every address: Word {
+    if result is not (:scratch_full | :program_end) {
+      @stores.get(address)
+        == ((old self).stores_next(code, address) else (old @stores).get(address))
+    }
   }
 
   position = @position
@@ -129,8 +167,8 @@ inline fn Excursion.load(
     return :nothing
   }
 
-  has_arrived = arrival is some(cycle) and cycle <= now
-  @registers[subject] = if has_arrived { :known(memory[address]) } else { :unknown(position) }
+  is_here = arrival is some(cycle) and cycle <= now
+  @registers[subject] = if is_here { :known(memory[address]) } else { :unknown(position) }
   if arrival is none { :request(position, address) } else { :nothing }
 }
 
@@ -142,6 +180,22 @@ spec fn Excursion.next_address(self, code: [Instruction]) -> Value? {
     (:known(left), :known(right)) => :known(left +% right +% next.constant)
     (:unknown(needs), _) | (_, :unknown(needs)) => :unknown(needs)
   }
+}
+
+// The value that the next instruction stores at this address, if it's known to store there.
+spec fn Excursion.stores_next(self, code: [Instruction], address: Word) -> Value? {
+  next = try code.get(@position)
+  (:known(left), :known(right)) = (@registers[next.left], @registers[next.right]) else return none
+  if next.operation is not :store or left +% right +% next.constant != address { return none }
+  @registers[next.subject]
+}
+
+spec fn Excursion.knows_operands(self, next: Instruction) -> Bool {
+  @registers[next.left] is :known(_) and @registers[next.right] is :known(_)
+}
+
+spec fn has_arrived(lines: Cache, address: Word, now: Cycle) -> Bool {
+  lines.arrival(address) is some(cycle) and cycle <= now
 }
 
 // The next two functions are never called. They prove that an excursion can't depend on a word
@@ -174,7 +228,7 @@ pub fn step_ignores_words_that_have_not_arrived(
 ) -> Bool {
   proved require memory.size == other_memory.size
   proved require every address: Word {
-    if address < memory.size and lines.arrival(address) is some(cycle) and cycle <= now {
+    if address < memory.size and has_arrived(lines, address, now) {
       memory[address] == other_memory[address]
     }
   }
@@ -185,4 +239,47 @@ pub fn step_ignores_words_that_have_not_arrived(
   finding = first.step(code, last_taken, memory, lines, now)
   other_finding = second.step(code, last_taken, other_memory, lines, now)
   finding == other_finding and first == second
+}
+
+// Whether `real` has this value's word. It may have any word at all for an unknown one.
+spec fn allows(value: Value, real: Word) -> Bool { value is :unknown(_) or value == :known(real) }
+
+spec fn Excursion.registers_fit(self, real: Machine) -> Bool {
+  every register in 0..register_count { allows(@registers[register], real.registers[register]) }
+}
+
+spec fn Excursion.memory_fits(self, memory: [Word], real: Machine) -> Bool {
+  memory.size == real.memory.size and every address: Word {
+    if address < memory.size {
+      allows(@stores.get(address) else :known(memory[address]), real.memory[address])
+    }
+  }
+}
+
+// This is never called either. Take any machine that has the words that an excursion knows, and
+// whatever you like for the rest. After a step of each, it still has them, and a request is for the
+// very address that it loaded. So nothing that's called known is stale or made up. The two only
+// part at a guessed branch, or at a store whose address is unknown.
+pub fn known_values_are_true(
+  edit ahead: Excursion,
+  edit real: Machine,
+  code: [Instruction],
+  last_taken: [Bool],
+  memory: [Word],
+  lines: Cache,
+  now: Cycle,
+) -> (Finding, Event) {
+  proved require ahead.position == real.position
+  proved require ahead.registers_fit(real) and ahead.memory_fits(memory, real)
+
+  claim if result.0 is :request(_, address) { result.1 == :loaded(address) }
+  claim if result.0 is not (:scratch_full | :program_end) {
+    next = code[old ahead.position]
+    ahead.registers_fit(real)
+      and (result.0 is :guessed or ahead.position == real.position)
+      and (ahead.memory_fits(memory, real)
+        or (next.operation is :store and not (old ahead).knows_operands(next)))
+  }
+
+  (ahead.step(code, last_taken, memory, lines, now), real.step(code))
 }

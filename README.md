@@ -111,7 +111,11 @@ above, and its constant. Numbers are 32 bits, little-endian.
   still has them after a step of each, whatever the unknown words are. The two only part at a guessed
   branch, or at a store whose address is unknown.
 - Neither the start of an excursion nor any step of it depends on a word that the cache says hasn't
-  arrived. The cache's arrival times, and the loop that passes requests to it, are only tested.
+  arrived. The word that's being waited for never counts as arrived, and nor does one that the same
+  excursion requested.
+- The only addresses that reach the cache are those of real loads, and those that an excursion's
+  step has just asked for. A line that's in the cache or on its way is never requested again. Which
+  line is evicted is only tested.
 - The scratch store returns the last value put at each address, and refuses only a new address when
   it's full. A run allocates no memory once it has started.
 - A load is only paused once it has run out of patience. It then sits out exactly the set number of

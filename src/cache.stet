@@ -25,8 +25,12 @@ type Line { arrives: Cycle = 0, last_used: Cycle = -1, origin: Origin? = none }
 
 // The lines that compete for room. Their numbers are kept together, as every lookup reads them.
 type Row { numbers: [Word; ways] = [no_line; ways], lines: [Line; ways] = [Line {}; ways] }
+  // No line is here twice.
+  claim every way in 0..ways {
+    every other in 0..way { @numbers[way] == no_line or @numbers[way] != @numbers[other] }
+  }
 
-pub type Cache { rows: List<Row>, latency: Latency } where rows.size.is_power_of_two()
+pub type Cache { rows: List<Row>, pub readonly latency: Latency } where rows.size.is_power_of_two()
 
 // What a real load met. It's the first to read a line that was requested early if it has an origin.
 pub data Access { wait: Int, is_miss: Bool, origin: Origin? = none }
@@ -36,6 +40,13 @@ pub fn Cache.new(line_count: LineCount, latency: Latency) -> Cache {
 }
 
 pub inline fn Cache.read(edit self, address: Word, now: Cycle) -> Access {
+  claim result.is_miss == ((old self).arrival(address) is none)
+  claim if result.is_miss {
+    result.wait == @latency and @has_fetched(old self, address, now)
+  } else {
+    every other: Word { @arrival(other) == (old self).arrival(other) }
+  }
+
   number = address / words_per_line
   edit row = @rows[@row_index(number)]
   way = row.find(number) else {
@@ -50,8 +61,10 @@ pub inline fn Cache.read(edit self, address: Word, now: Cycle) -> Access {
   Access { wait: line.last_used - now, is_miss: false, origin: line.origin.take() }
 }
 
-// The address's line mustn't be in the cache or on its way.
 pub inline fn Cache.request_early(edit self, address: Word, now: Cycle, origin: Origin) {
+  proved require @arrival(address) is none
+  claim @has_fetched(old self, address, now)
+
   number = address / words_per_line
   line = Line { arrives: now + @latency, last_used: now, origin }
   @rows[@row_index(number)].replace_oldest(number, line)
@@ -62,6 +75,21 @@ pub inline fn Cache.arrival(self, address: Word) -> Cycle? {
   number = address / words_per_line
   row = @rows[@row_index(number)]
   row.lines[try row.find(number)].arrives
+}
+
+pub spec fn Cache.has_arrived(self, address: Word, now: Int) -> Bool {
+  @arrival(address) is some(cycle) and cycle <= now
+}
+
+// The address's line takes the whole latency to come. Any other keeps its time, or is evicted.
+spec fn Cache.has_fetched(self, earlier: Cache, address: Word, now: Cycle) -> Bool {
+  every other: Word {
+    if other / words_per_line == address / words_per_line {
+      @arrival(other) is some(cycle) and cycle == now + @latency
+    } else {
+      @arrival(other) is none or @arrival(other) == earlier.arrival(other)
+    }
+  }
 }
 
 inline fn Cache.row_index(self, number: Word) -> Int { Int(number) & (@rows.size - 1) }
@@ -75,6 +103,8 @@ inline fn Row.find(self, number: Word) -> Way? {
 }
 
 inline fn Row.replace_oldest(edit self, number: Word, line: Line) {
+  proved require @find(number) is none
+
   var oldest: Way = 0
   for way in 1..ways {
     if @lines[way].last_used < @lines[oldest].last_used { oldest = way }

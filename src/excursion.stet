@@ -75,7 +75,7 @@ pub inline fn Excursion.step(
     match (old self).next_address(code) {
       some(:known(address)) => @registers[next.subject] == match (old @stores).get(address) {
         some(stored) => stored
-        none => if has_arrived(lines, address, now) {
+        none => if lines.has_arrived(address, now) {
           :known(memory[address])
         } else {
           :unknown(old @position)
@@ -194,10 +194,6 @@ spec fn Excursion.knows_operands(self, next: Instruction) -> Bool {
   @registers[next.left] is :known(_) and @registers[next.right] is :known(_)
 }
 
-spec fn has_arrived(lines: Cache, address: Word, now: Cycle) -> Bool {
-  lines.arrival(address) is some(cycle) and cycle <= now
-}
-
 // The next two functions are never called. They prove that an excursion can't depend on a word
 // that it doesn't have yet, by changing those words and getting the same outcome.
 
@@ -228,7 +224,7 @@ pub fn step_ignores_words_that_have_not_arrived(
 ) -> Bool {
   proved require memory.size == other_memory.size
   proved require every address: Word {
-    if address < memory.size and has_arrived(lines, address, now) {
+    if address < memory.size and lines.has_arrived(address, now) {
       memory[address] == other_memory[address]
     }
   }

@@ -52,6 +52,32 @@ pub fn Processor.run(
   // However long the program runs, neither its excursions nor their counts need more memory.
   claim never allocates
 
+  // The only addresses that reach a cache are a real load's, and the one that an excursion's step
+  // has just asked for.
+  claim before Cache.read(_, address, _) {
+    last Machine.step returned :loaded(loaded) and address == loaded
+  }
+
+  claim before Cache.request_early(_, address, _, origin) {
+    last Excursion.step returned :request(load, asked) and address == asked and origin.load == load
+  }
+
+  // An excursion starts from the real machine just after a load, with its register unknown.
+  claim before Excursion.begin(_, from, load, missing) {
+    last Machine.step(real) returned :loaded(_)
+      and from == real
+      and load + 1 == real.position
+      and code.get(load) is some(slow)
+      and missing == slow.subject
+  }
+
+  // None of its steps is told that the word that's being waited for has arrived.
+  claim before Excursion.step(_, _, _, memory, lines, now) {
+    last Machine.step(real) returned :loaded(address)
+      and memory == real.memory
+      and not lines.has_arrived(address, now)
+  }
+
   for step in 0..max_steps {
     invariant state == plain_run.given(old state, code, max_steps).after(step).state
 
@@ -111,6 +137,28 @@ fn Processor.run_ahead(
   missed: Cycle,
   arrives: Cycle,
 ) {
+  proved require arrives <= missed + @cache.latency
+
+  // Each step goes on from where the last one left off.
+  claim before Excursion.step(ahead, _, _, _, _, _) {
+    if Excursion.step called {
+      last Excursion.step(left) returned _ and ahead == left
+    } else {
+      last Excursion.begin(begun) returned _ and ahead == begun
+    }
+  }
+
+  // A step only sees what's there during the wait. Nothing that it requests arrives in time.
+  claim before Excursion.step(_, its_code, last_taken, memory, lines, now) {
+    its_code == code
+      and last_taken == old @last_taken
+      and memory == state.memory
+      and missed < now < arrives
+      and every address: Word {
+        if lines.has_arrived(address, now) { (old @cache).has_arrived(address, now) }
+      }
+  }
+
   @counts.loads[trigger].excursions += 1
   @excursion.begin(state, trigger, code[trigger].subject)
   for now in missed + 1..arrives {

@@ -118,8 +118,10 @@ above, and its constant. Numbers are 32 bits, little-endian.
   line is evicted is only tested.
 - The scratch store returns the last value put at each address, and refuses only a new address when
   it's full. A run allocates no memory once it has started.
-- A load is only paused once it has run out of patience. It then sits out exactly the set number of
-  misses, and starts an excursion at the next. Deciding which excursions were useful is only tested.
+- A load is paused just when it has run out of patience. It then sits out exactly the set number of
+  misses, and starts an excursion at the next. The processor obeys that throughout a run: a miss in a
+  pause runs nothing ahead, every other miss starts one excursion, and each is counted as one or the
+  other. An excursion is only excused when a real load reads a line that it or a later one requested.
 - Decoding a file never crashes, whatever its bytes.
 
 ## What's only tested

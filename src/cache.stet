@@ -47,6 +47,8 @@ pub inline fn Cache.read(edit self, address: Word, now: Cycle) -> Access {
     every other: Word { @arrival(other) == (old self).arrival(other) }
   }
 
+  claim result.origin == (old self).origin(address)
+
   number = address / words_per_line
   edit row = @rows[@row_index(number)]
   way = row.find(number) else {
@@ -75,6 +77,13 @@ pub inline fn Cache.arrival(self, address: Word) -> Cycle? {
   number = address / words_per_line
   row = @rows[@row_index(number)]
   row.lines[try row.find(number)].arrives
+}
+
+// Where the address's line was requested, if that was early and no real load has read it yet.
+pub spec fn Cache.origin(self, address: Word) -> Origin? {
+  number = address / words_per_line
+  row = @rows[@row_index(number)]
+  row.lines[try row.find(number)].origin
 }
 
 pub spec fn Cache.has_arrived(self, address: Word, now: Int) -> Bool {

@@ -25,6 +25,13 @@ pub type Processor {
   last_taken: List<Bool>,
   pub readonly counts: Counts,
 }
+  claim @throttles.size == @counts.loads.size == @last_taken.size
+
+  // Each miss is counted once, as an excursion that its load's throttle allowed or as paused.
+  claim every position, load in @counts.loads {
+    load.excursions == @throttles[position].excursions
+      and load.misses == load.excursions + load.paused
+  }
 
 pub fn Processor.new(settings: Settings, code_size: Size) -> Processor {
   Processor {
@@ -45,6 +52,7 @@ pub fn Processor.run(
   max_steps: Int,
 ) -> Ending {
   require @counts.instructions == 0  // The clock starts at zero, so a Processor is for one run.
+  require code.size == @throttles.size
 
   // Running ahead never changes the answer, the registers or memory.
   claim (result, state) == plain_run(old state, code, max_steps)
@@ -78,8 +86,25 @@ pub fn Processor.run(
       and not lines.has_arrived(address, now)
   }
 
+  // Each real load is timed once, and nothing else changes a throttle or runs ahead.
+  claim Processor.time_load.calls.size
+    == Machine.step.calls.count(call => call.result is some(:loaded(_)))
+  claim before Processor.time_load(processor, _, _, position, _, _) {
+    last Machine.step(real) returned :loaded(_)
+      and position + 1 == real.position
+      and processor.policy == old @policy
+  }
+
+  claim before Processor.time_load(processor, _, _, _, _, _) {
+    is_as_last_load_left(processor.throttles, old @throttles)
+  }
+
+  claim never uses Excursion.begin except [Processor.time_load]
+  claim never uses Excursion.step except [Processor.time_load]
+
   for step in 0..max_steps {
     invariant state == plain_run.given(old state, code, max_steps).after(step).state
+    invariant is_as_last_load_left(@throttles, old @throttles)
 
     position = state.position
     match state.step(code) {
@@ -98,6 +123,15 @@ pub fn Processor.run(
   :out_of_steps
 }
 
+// Whether the throttles are as the latest real load left them.
+spec fn is_as_last_load_left(throttles: [Throttle], at_first: [Throttle]) -> Bool {
+  if Processor.time_load called {
+    last Processor.time_load(left) returned _ and throttles == left.throttles
+  } else {
+    throttles == at_first
+  }
+}
+
 inline fn Processor.time_load(
   edit self,
   state: Machine,
@@ -106,6 +140,28 @@ inline fn Processor.time_load(
   address: Word,
   step: Int,
 ) {
+  proved require position < @throttles.size
+
+  spec is_miss = (old @cache).arrival(address) is none
+  spec runs_ahead = is_miss and not (old @throttles)[position].is_paused(old @policy)
+
+  // A miss starts one excursion, unless its load is paused. Then nothing runs ahead at all.
+  claim Excursion.begin.calls.size == Int(runs_ahead)
+  claim if not runs_ahead { Excursion.step never called }
+
+  // A throttle is told of each of its own load's misses, and of each first read of a line that one
+  // of its excursions requested. Nothing else changes it.
+  claim every load, earlier in old @throttles {
+    @throttles[load]
+      == if is_miss and load == position {
+        earlier.after_miss(@policy)
+      } else if (old @cache).origin(address) is some(origin) and origin.trigger == load {
+        earlier.after_credit(origin.excursion)
+      } else {
+        earlier
+      }
+  }
+
   @counts.baseline_waited += @baseline_cache.read(address, step + @counts.baseline_waited).wait
 
   now = step + @counts.waited
@@ -121,6 +177,7 @@ inline fn Processor.time_load(
 
   @counts.loads[position].misses += 1
   if @throttles[position].admit(@policy) {
+    @counts.loads[position].excursions += 1
     @run_ahead(state, code, position, now, now + access.wait)
   } else {
     @counts.loads[position].paused += 1
@@ -137,7 +194,14 @@ fn Processor.run_ahead(
   missed: Cycle,
   arrives: Cycle,
 ) {
-  proved require arrives <= missed + @cache.latency
+  proved require trigger < @throttles.size and arrives <= missed + @cache.latency
+
+  claim @throttles == old @throttles and Excursion.begin.calls.size == 1
+
+  // A request is credited to the excursion that made it.
+  claim before Cache.request_early(_, _, _, origin) {
+    origin.trigger == trigger and origin.excursion == (old @throttles)[trigger].excursions
+  }
 
   // Each step goes on from where the last one left off.
   claim before Excursion.step(ahead, _, _, _, _, _) {
@@ -159,7 +223,6 @@ fn Processor.run_ahead(
       }
   }
 
-  @counts.loads[trigger].excursions += 1
   @excursion.begin(state, trigger, code[trigger].subject)
   for now in missed + 1..arrives {
     match @excursion.step(code, @last_taken, state.memory, @cache, now) {

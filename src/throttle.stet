@@ -18,8 +18,14 @@ pub fn Throttle.new() -> Throttle { Throttle {} }
 
 // Records a miss, and returns whether it starts an excursion.
 pub fn Throttle.admit(edit self, policy: Policy) -> Bool {
-  // A load is only held back in a pause, which only begins when its patience has run out.
-  claim result or old @pause_left > 0 or old @excursions - old @excused >= policy.patience
+  // A load is held back just if it's in a pause, which only begins when its patience has run out.
+  claim result == not (old self).is_paused(policy)
+  claim @excursions == old @excursions + Int(result)
+
+  // Each excursion adds to the fruitless ones, and a pause gives the load its full patience again.
+  claim @fruitless()
+    == Int(result)
+      + if (old self).fruitless() >= policy.patience { 0 } else { (old self).fruitless() }
 
   if @excursions - @excused >= policy.patience {
     @pause_left = policy.pause
@@ -39,7 +45,32 @@ pub fn Throttle.admit(edit self, policy: Policy) -> Bool {
 pub fn Throttle.credit(edit self, excursion: Int) {
   require excursion <= @excursions
 
+  // Only the excursions after this one are still fruitless, and a pause goes on.
+  claim @fruitless() == min((old self).fruitless(), @excursions - excursion)
+  claim @excursions == old @excursions and @pause_left == old @pause_left
+
   @excused = max(@excused, excursion)
+}
+
+// How many of the latest excursions in a row have found nothing useful since the last pause.
+spec fn Throttle.fruitless(self) -> Int { @excursions - @excused }
+
+// Whether the next miss is part of a pause.
+pub spec fn Throttle.is_paused(self, policy: Policy) -> Bool {
+  if @fruitless() >= policy.patience { policy.pause > 0 } else { @pause_left > 0 }
+}
+
+// These two let a claim say what one call of `admit` or `credit` leaves.
+pub fn Throttle.after_miss(self, policy: Policy) -> Throttle {
+  var next = self
+  _ = next.admit(policy)
+  next
+}
+
+pub fn Throttle.after_credit(self, excursion: Int) -> Throttle {
+  var next = self
+  next.credit(excursion)
+  next
 }
 
 // This is never called. It proves that a load that has run out of patience sits out exactly the set

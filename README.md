@@ -116,6 +116,9 @@ above, and its constant. Numbers are 32 bits, little-endian.
 - The only addresses that reach the cache are those of real loads, and those that an excursion's
   step has just asked for. A line that's in the cache or on its way is never requested again. Which
   line is evicted is only tested.
+- Each early request is counted once, for the load that made it. It's useful if a real load reads its
+  line before that's evicted, and otherwise wasted. Neither count is ever negative, and an impossible
+  request is in neither.
 - The scratch store returns the last value put at each address, and refuses only a new address when
   it's full. A run allocates no memory once it has started.
 - A load is paused just when it has run out of patience. It then sits out exactly the set number of

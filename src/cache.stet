@@ -36,6 +36,9 @@ pub type Cache { rows: List<Row>, pub readonly latency: Latency } where rows.siz
 pub data Access { wait: Int, is_miss: Bool, origin: Origin? = none }
 
 pub fn Cache.new(line_count: LineCount, latency: Latency) -> Cache {
+  claim every address: Word { result.arrival(address) is none }
+  claim every load: Size { result.unread(load) == 0 }
+
   Cache { rows: List.filled(line_count / ways, Row {}), latency }
 }
 
@@ -47,7 +50,11 @@ pub inline fn Cache.read(edit self, address: Word, now: Cycle) -> Access {
     every other: Word { @arrival(other) == (old self).arrival(other) }
   }
 
-  claim result.origin == (old self).origin(address)
+  // Only the first real load of a line is told its origin.
+  claim result.origin == (old self).origin(address) and @has_set_origin(old self, address, none)
+  claim every load: Size {
+    @unread(load) + Int(result.origin?.load == load) <= (old self).unread(load)
+  }
 
   number = address / words_per_line
   edit row = @rows[@row_index(number)]
@@ -65,7 +72,10 @@ pub inline fn Cache.read(edit self, address: Word, now: Cycle) -> Access {
 
 pub inline fn Cache.request_early(edit self, address: Word, now: Cycle, origin: Origin) {
   proved require @arrival(address) is none
-  claim @has_fetched(old self, address, now)
+  claim @has_fetched(old self, address, now) and @has_set_origin(old self, address, origin)
+  claim every load: Size {
+    @unread(load) <= (old self).unread(load) + Int(origin.load == load)
+  }
 
   number = address / words_per_line
   line = Line { arrives: now + @latency, last_used: now, origin }
@@ -86,6 +96,13 @@ pub spec fn Cache.origin(self, address: Word) -> Origin? {
   row.lines[try row.find(number)].origin
 }
 
+// How many lines were requested early for this load, and are still waiting to be read.
+pub spec fn Cache.unread(self, load: Int) -> Int {
+  claim result >= 0
+
+  @rows.sum(row => row.lines.count(line => line.origin?.load == load))
+}
+
 pub spec fn Cache.has_arrived(self, address: Word, now: Int) -> Bool {
   @arrival(address) is some(cycle) and cycle <= now
 }
@@ -98,6 +115,20 @@ spec fn Cache.has_fetched(self, earlier: Cache, address: Word, now: Cycle) -> Bo
     } else {
       @arrival(other) is none or @arrival(other) == earlier.arrival(other)
     }
+  }
+}
+
+// The address's line has this origin. Any other keeps its own, unless it's evicted.
+spec fn Cache.has_set_origin(self, earlier: Cache, address: Word, origin: Origin?) -> Bool {
+  every other: Word {
+    @origin(other)
+      == if other / words_per_line == address / words_per_line {
+        origin
+      } else if @arrival(other) is none {
+        none
+      } else {
+        earlier.origin(other)
+      }
   }
 }
 

@@ -15,7 +15,11 @@ pub data LoadCounts {
 }
 
 // Any request that no real load has read is wasted, whether its line was evicted or is still there.
-pub fn LoadCounts.wasted(self) -> Int { @requested - @useful }
+pub fn LoadCounts.wasted(self) -> Int {
+  claim @useful + result == @requested
+
+  @requested - @useful
+}
 
 pub data Counts {
   instructions: Int = 0,

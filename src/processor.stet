@@ -33,6 +33,15 @@ pub type Processor {
       and load.misses == load.excursions + load.paused
   }
 
+  // Nothing is ever requested early for the processor that only waits.
+  claim every address: Word { @baseline_cache.origin(address) is none }
+
+  // The wasted count is never negative. It includes each request whose line is still unread, so
+  // none can turn out useful twice.
+  claim every position, load in @counts.loads {
+    0 <= load.useful <= load.requested and load.wasted() >= @cache.unread(position)
+  }
+
 pub fn Processor.new(settings: Settings, code_size: Size) -> Processor {
   Processor {
     cache: Cache.new(settings.cache_lines, settings.latency),
@@ -102,8 +111,13 @@ pub fn Processor.run(
   claim never uses Excursion.begin except [Processor.time_load]
   claim never uses Excursion.step except [Processor.time_load]
 
+  // Every request reaches the cache, and is counted once. It's useful just if a real load is the
+  // first to read its line, and is otherwise wasted. An impossible one is neither.
+  claim has_counted(@counts, old @counts)
+
   for step in 0..max_steps {
     invariant state == plain_run.given(old state, code, max_steps).after(step).state
+    invariant has_counted(@counts, old @counts)
     invariant is_as_last_load_left(@throttles, old @throttles)
 
     position = state.position
@@ -121,6 +135,23 @@ pub fn Processor.run(
 
   @counts.instructions = max_steps
   :out_of_steps
+}
+
+// Whether each load's counts have grown by just what the steps and the reads so far have returned.
+spec fn has_counted(counts: Counts, earlier: Counts) -> Bool {
+  steps = Excursion.step.calls
+  reads = Cache.read.calls
+  counts.loads.size == earlier.loads.size
+    and Cache.request_early.calls.size == steps.count(step => step.result is some(:request(_, _)))
+    and every position, load in counts.loads {
+      was = earlier.loads[position]
+      requests = steps.count(step => step.result is some(:request(at, _)) and at == position)
+      blocked = steps.count(step => step.result is some(:impossible(at, _)) and at == position)
+      first_reads = reads.count(access => access.result?.origin?.load == position)
+      load.requested == was.requested + requests
+        and load.impossible == was.impossible + blocked
+        and load.useful == was.useful + first_reads
+    }
 }
 
 // Whether the throttles are as the latest real load left them.
@@ -148,6 +179,8 @@ inline fn Processor.time_load(
   // A miss starts one excursion, unless its load is paused. Then nothing runs ahead at all.
   claim Excursion.begin.calls.size == Int(runs_ahead)
   claim if not runs_ahead { Excursion.step never called }
+
+  claim has_counted(@counts, old @counts)
 
   // A throttle is told of each of its own load's misses, and of each first read of a line that one
   // of its excursions requested. Nothing else changes it.
@@ -198,6 +231,8 @@ fn Processor.run_ahead(
 
   claim @throttles == old @throttles and Excursion.begin.calls.size == 1
 
+  claim has_counted(@counts, old @counts)
+
   // A request is credited to the excursion that made it.
   claim before Cache.request_early(_, _, _, origin) {
     origin.trigger == trigger and origin.excursion == (old @throttles)[trigger].excursions
@@ -225,6 +260,8 @@ fn Processor.run_ahead(
 
   @excursion.begin(state, trigger, code[trigger].subject)
   for now in missed + 1..arrives {
+    invariant has_counted(@counts, old @counts)
+
     match @excursion.step(code, @last_taken, state.memory, @cache, now) {
       :nothing => {}
       :request(load, address) => {

@@ -56,9 +56,12 @@ The table has a row for each load, and `at` is its position in the code, countin
 | `--scratch-words` | 16 | Addresses that one excursion can store to, up to 64 |
 | `--patience` | 4 | A load is paused after this many excursions in a row that found nothing useful |
 | `--pause` | 32 | How many of that load's misses the pause lasts. 0 turns pauses off |
-| `--max-steps` | no limit | Gives up after this many real instructions |
+| `--max-steps` | 2^56, the most | Gives up after this many real instructions |
 
-The exit code is 0 if the program halted, 1 if it faulted or ran out of steps (the report is still
+A run also gives up when the clock runs out, which is once its loads have waited for more than
+9 × 10^18 cycles, with or without running ahead. That takes days, even at the largest latency.
+
+The exit code is 0 if the program halted, 1 if it faulted or the run gave up (the report is still
 printed), 2 for a bad option or file, and 3 if output couldn't be written.
 
 ## Writing programs
@@ -102,7 +105,8 @@ above, and its constant. Numbers are 32 bits, little-endian.
 
 ## What's proved
 - A run ends with the same answer or fault, registers and memory as it would with no cache and no
-  excursions. Both runs share the code for what an instruction means, which is only tested.
+  excursions. If the clock runs out, that's so up to where it stopped. Both runs share the code for
+  what an instruction means, which is only tested.
 - A provisional load is impossible just if a register in its address is unknown, and then asks for
   nothing. Otherwise it asks for exactly its address, if that's in memory and isn't already held.
 - A calculation is unknown just if one of its operands is. A provisional load takes what was stored

@@ -1,5 +1,9 @@
 // What a run is measured by.
 
+// Cycles are counted in an Int. This much waiting leaves room in one for the most instructions that
+// a run can have, and for the longest wait of the load that goes past it.
+pub const max_waited = 9_000_000_000_000_000_000
+
 // There's one of these for each load in the code.
 pub data LoadCounts {
   runs: Int = 0,
@@ -39,3 +43,5 @@ pub fn Counts.new(code_size: Size) -> Counts {
 // Each instruction takes one cycle, after any wait for memory.
 pub fn Counts.cycles(self) -> Int { @instructions + @waited }
 pub fn Counts.baseline_cycles(self) -> Int { @instructions + @baseline_waited }
+
+pub fn Counts.is_clock_full(self) -> Bool { max(@waited, @baseline_waited) > max_waited }

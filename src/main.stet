@@ -4,6 +4,7 @@ import io
 import system
 import ./assembler
 import ./cache { Latency, LineCount }
+import ./counts { Counts }
 import ./machine { Ending, Machine }
 import ./processor { Processor, Settings }
 import ./program { Program }
@@ -33,6 +34,9 @@ Command is cli.Cli
 RunOptions is cli.Cli
 AssembleOptions is cli.Cli { out as "-o --out" }
 
+// The most that --max-steps can be, which would take years.
+const most_steps = 1 << 56
+
 type Failure = program_stopped(Text) | bad_input(Text) | output_lost(Text)
 
 fn read_program(file: cli.File) -> Program {
@@ -44,12 +48,13 @@ fn print(text: Str) {
   io.write_stdout(text) catch e { fail Failure.output_lost("the output is incomplete: {e}") }
 }
 
-fn stop_reason(ending: Ending) -> Text? {
+fn stop_reason(ending: Ending, measured: Counts) -> Text? {
   match ending {
     :halted(_) => none
     :bad_address(position, address) =>
       "instruction {position} used address {address}, which is outside memory"
     :no_instruction(position) => "there is no instruction {position}"
+    :out_of_steps if measured.is_clock_full() => "the program didn't halt before the clock ran out"
     :out_of_steps => "the program didn't halt within --max-steps"
   }
 }
@@ -64,12 +69,12 @@ fn run(file: cli.File, options: RunOptions) {
   }
 
   var state = Machine.new(loaded), emulated = Processor.new(settings, loaded.code.size)
-  ending = emulated.run(edit state, loaded.code, options.max_steps else Int.max_value())
+  ending = emulated.run(edit state, loaded.code, options.max_steps else most_steps)
 
   // What was counted is worth seeing even if the program didn't halt.
   answer = if ending is :halted(word) { "{word}" } else { "none" }
   print("Answer: {answer}\n\n{report.render(loaded.code, emulated.counts)}")
-  if stop_reason(ending) is some(reason) { fail Failure.program_stopped(reason) }
+  if stop_reason(ending, emulated.counts) is some(reason) { fail Failure.program_stopped(reason) }
 }
 
 fn assemble(source: cli.File, out: Path) {

@@ -3,6 +3,7 @@ import server/scenarios {
   CommandResult, check_all_or_nothing, read_file, read_file_bytes, run_command, start_command,
   write_file,
 }
+import ./counts { max_waited }
 
 const postings: [u8] = embed "../examples/postings.asm"
 const chain: [u8] = embed "../examples/chain.asm"
@@ -75,6 +76,11 @@ test "a fault is explained" with scenarios {
     result = run_command("run made --max-steps 9")
     expect result.exit_code == 1 and result.stderr == "runahead: {reason}\n"
   })
+}
+
+test "a run that fills the clock isn't blamed on --max-steps" {
+  full = Counts { ..Counts.new(0), waited: max_waited + 1 }
+  expect stop_reason(:out_of_steps, full) == "the program didn't halt before the clock ran out"
 }
 
 test "a setting that's out of range is refused" with scenarios {

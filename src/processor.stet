@@ -58,13 +58,19 @@ pub fn Processor.run(
   edit self,
   edit state: Machine,
   code: [Instruction],
-  max_steps: Int,
+  max_steps: Size,
 ) -> Ending {
   require @counts.instructions == 0  // The clock starts at zero, so a Processor is for one run.
   require code.size == @throttles.size
+  require not @counts.is_clock_full()
 
-  // Running ahead never changes the answer, the registers or memory.
-  claim (result, state) == plain_run(old state, code, max_steps)
+  // Running ahead never changes the answer, the registers or memory. A run that fills the clock
+  // stops there, just as if that had been its limit of steps.
+  claim (result, state) == plain_run(
+    old state,
+    code,
+    if @counts.is_clock_full() { @counts.instructions } else { max_steps },
+  )
 
   // However long the program runs, neither its excursions nor their counts need more memory.
   claim never allocates
@@ -117,6 +123,7 @@ pub fn Processor.run(
 
   for step in 0..max_steps {
     invariant state == plain_run.given(old state, code, max_steps).after(step).state
+    invariant not @counts.is_clock_full()
     invariant has_counted(@counts, old @counts)
     invariant is_as_last_load_left(@throttles, old @throttles)
 
@@ -124,7 +131,14 @@ pub fn Processor.run(
     match state.step(code) {
       :ran => {}
       :branched(taken) => @last_taken[position] = taken
-      :loaded(address) => @time_load(state, code, position, address, step)
+      :loaded(address) => {
+        @time_load(state, code, position, address, step)
+        if @counts.is_clock_full() {
+          proof limit_is_ignored(old state, code, max_steps, step + 1, step + 1)
+          @counts.instructions = step + 1
+          return :out_of_steps
+        }
+      }
       :ended(ending) => {
         // A halt is carried out, but an instruction that faults isn't.
         @counts.instructions = step + Int(ending is :halted(_))
@@ -281,4 +295,19 @@ fn Processor.run_ahead(
       :program_end => return
     }
   }
+}
+
+// A plain run's first steps are the same, whatever its limit is.
+proof fn limit_is_ignored(
+  start: Machine,
+  code: [Instruction],
+  most: Size,
+  fewer: Size,
+  step: Size,
+) {
+  require step <= fewer <= most, plain_run.given(start, code, most).reaches(step)
+  claim plain_run.given(start, code, fewer).after(step).state
+    == plain_run.given(start, code, most).after(step).state
+
+  if step > 0 { limit_is_ignored(start, code, most, fewer, step - 1) }
 }

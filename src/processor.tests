@@ -1,6 +1,6 @@
 import random
 import ./assembler
-import ./counts { LoadCounts }
+import ./counts { LoadCounts, max_waited }
 import ./model { Model, Tally }
 import ./program { Program }
 import ./samples
@@ -119,7 +119,7 @@ fn tally_of(load: LoadCounts) -> Tally {
   }
 }
 
-fn compare_with_model(program: Program, settings: Settings, max_steps: Int) -> Counts {
+fn compare_with_model(program: Program, settings: Settings, max_steps: Size) -> Counts {
   var state = Machine.new(program), processor = Processor.new(settings, program.code.size)
   var ahead = Model.new(program, settings, true), waiting = Model.new(program, settings, false)
   ending = processor.run(edit state, program.code, max_steps)
@@ -175,4 +175,26 @@ test "with an empty cache, an excursion's requests don't depend on memory" (seed
   _ = second.run(edit other_state, code, 1)
   expect first.counts.loads[0].excursions == 1
   expect first == second
+}
+
+// At the largest latency, a loop like this one gets to the end of the clock in a few days. Here the
+// clock is wound forward instead, for the processor that runs ahead or for the one that only waits.
+test "a run stops when its clock is full, and doesn't overflow it" {
+  loads = List.filled_by(5, i => "load r1, [{i * 16}]\nstore r1, [0]\n").join("")
+  program = assembler.assemble(".memory 99\nagain: add r2, r2, 1\n{loads}jump again")
+  settings = Settings { ..small, latency: 1_000_000, cache_lines: 4, scratch_words: 0 }
+  var state = Machine.new(program), processor = Processor.new(settings, program.code.size)
+  if each(true, false) {
+    processor.counts.waited = max_waited - 7_000_000
+  } else {
+    processor.counts.baseline_waited = max_waited - 7_000_000
+  }
+
+  expect processor.run(edit state, program.code, 1000) == :out_of_steps
+
+  // The eighth load is the first to go past the limit, and it's carried out.
+  measured = processor.counts
+  expect measured.is_clock_full() and measured.instructions == 18
+  expect max(measured.cycles(), measured.baseline_cycles()) == max_waited + 1_000_000 + 18
+  expect state == plain_run(Machine.new(program), program.code, 18).1
 }

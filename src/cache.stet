@@ -6,7 +6,9 @@ pub const words_per_line = 16
 const ways = 4
 
 pub type Cycle = Int
-pub type Latency = Int where 1 <= it <= 1_000_000
+
+pub const max_latency = 1_000_000
+pub type Latency = Int where 1 <= it <= max_latency
 
 pub type LineCount = Int
   where ways <= it <= 1 << 20 and it.is_power_of_two(), "must be a power of two from 4 to 1048576"
@@ -43,12 +45,18 @@ pub fn Cache.new(line_count: LineCount, latency: Latency) -> Cache {
 }
 
 pub inline fn Cache.read(edit self, address: Word, now: Cycle) -> Access {
+  proved require 0 <= now <= Int.max_value() - @latency
+
+  claim never panics
   claim result.is_miss == ((old self).arrival(address) is none)
   claim if result.is_miss {
     result.wait == @latency and @has_fetched(old self, address, now)
   } else {
     every other: Word { @arrival(other) == (old self).arrival(other) }
   }
+
+  // No load waits for longer than the latency.
+  claim if (old self).is_asked_by(now) { 0 <= result.wait <= @latency and @is_asked_by(now) }
 
   // Only the first real load of a line is told its origin.
   claim result.origin == (old self).origin(address) and @has_set_origin(old self, address, none)
@@ -71,7 +79,9 @@ pub inline fn Cache.read(edit self, address: Word, now: Cycle) -> Access {
 }
 
 pub inline fn Cache.request_early(edit self, address: Word, now: Cycle, origin: Origin) {
-  proved require @arrival(address) is none
+  proved require @arrival(address) is none and now <= Int.max_value() - @latency
+
+  claim never panics
   claim @has_fetched(old self, address, now) and @has_set_origin(old self, address, origin)
   claim every load: Size {
     @unread(load) <= (old self).unread(load) + Int(origin.load == load)
@@ -84,6 +94,9 @@ pub inline fn Cache.request_early(edit self, address: Word, now: Cycle, origin: 
 
 // Returns when the address's line came or will come, or none if it has to be requested.
 pub inline fn Cache.arrival(self, address: Word) -> Cycle? {
+  claim never panics
+  claim terminates
+
   number = address / words_per_line
   row = @rows[@row_index(number)]
   row.lines[try row.find(number)].arrives
@@ -101,6 +114,13 @@ pub spec fn Cache.unread(self, load: Int) -> Int {
   claim result >= 0
 
   @rows.sum(row => row.lines.count(line => line.origin?.load == load))
+}
+
+// Whether every line was asked for by this time.
+pub spec fn Cache.is_asked_by(self, now: Int) -> Bool {
+  every address: Word {
+    if @arrival(address) is some(cycle) { cycle <= now + @latency }
+  }
 }
 
 pub spec fn Cache.has_arrived(self, address: Word, now: Int) -> Bool {
@@ -135,6 +155,9 @@ spec fn Cache.has_set_origin(self, earlier: Cache, address: Word, origin: Origin
 inline fn Cache.row_index(self, number: Word) -> Int { Int(number) & (@rows.size - 1) }
 
 inline fn Row.find(self, number: Word) -> Way? {
+  claim never panics
+  claim terminates
+
   for way in 0..ways {
     if @numbers[way] == number { return way }
   }

@@ -1,4 +1,8 @@
 // What a run is measured by.
+import ./cache { max_latency }
+
+// The largest Size, and so the most that --max-steps can be. That many would take years.
+pub const max_instructions = 1 << 56
 
 // Cycles are counted in an Int. This much waiting leaves room in one for the most instructions that
 // a run can have, and for the longest wait of the load that goes past it.
@@ -45,3 +49,35 @@ pub fn Counts.cycles(self) -> Int { @instructions + @waited }
 pub fn Counts.baseline_cycles(self) -> Int { @instructions + @baseline_waited }
 
 pub fn Counts.is_clock_full(self) -> Bool { max(@waited, @baseline_waited) > max_waited }
+
+// The misses, and the provisional instructions that were counted. Each took a cycle of waiting.
+pub spec fn Counts.events(self) -> Int {
+  @loads.sum(load => load.events()) + @guessed_branches + @scratch_overflows
+}
+
+pub spec fn LoadCounts.events(self) -> Int { @misses + @requested + @impossible }
+
+pub spec fn LoadCounts.adds_up(self) -> Bool {
+  0 <= @useful <= @requested
+    and 0 <= @impossible
+    and 0 <= @excursions
+    and 0 <= @paused
+    and @misses == @excursions + @paused
+}
+
+// No count is negative, or large enough for it or a total to overflow.
+pub spec fn Counts.is_in_range(self) -> Bool {
+  0 <= @instructions <= max_instructions
+    and 0 <= @baseline_waited <= max_waited + max_latency
+    and 0 <= @waited <= max_waited + max_latency
+    and 0 <= @guessed_branches
+    and 0 <= @scratch_overflows
+    and @events() <= @waited
+    and every load in @loads { load.adds_up() }
+}
+
+pub proof fn no_count_is_above_the_events(counts: Counts) {
+  require counts.is_in_range()
+  claim counts.guessed_branches + counts.scratch_overflows <= counts.events()
+  claim every load in counts.loads { load.events() <= counts.events() }
+}

@@ -28,6 +28,9 @@ pub fn Excursion.new(scratch_capacity: Capacity) -> Excursion {
 // Starts from the slow load at `load`, and forgets any earlier excursion. The emulator has already
 // put the load's word in `missing`, but the processor doesn't have it yet.
 pub fn Excursion.begin(edit self, state: Machine, load: Size, missing: Register) {
+  proved require load < Size.largest()
+
+  claim never panics
   claim every register in 0..register_count {
     @registers[register]
       == if register == missing { :unknown(load) } else { :known(state.registers[register]) }
@@ -51,6 +54,10 @@ pub inline fn Excursion.step(
   lines: Cache,
   now: Cycle,
 ) -> Finding {
+  proved require last_taken.size == code.size
+
+  claim never panics
+
   // A load is impossible just if a register in its address is unknown. Otherwise it's requested
   // just if its address is in memory, and neither the scratch store nor the cache has it.
   claim match (old self).next_address(code) {
@@ -204,6 +211,7 @@ pub fn begin_ignores_the_missing_word(
   missing: Register,
   other_word: Word,
 ) -> Bool {
+  proved require load < Size.largest()
   claim result
 
   var first = ahead, second = ahead, changed = state
@@ -222,7 +230,7 @@ pub fn step_ignores_words_that_have_not_arrived(
   lines: Cache,
   now: Cycle,
 ) -> Bool {
-  proved require memory.size == other_memory.size
+  proved require last_taken.size == code.size and memory.size == other_memory.size
   proved require every address: Word {
     if address < memory.size and lines.has_arrived(address, now) {
       memory[address] == other_memory[address]
@@ -265,7 +273,7 @@ pub fn known_values_are_true(
   lines: Cache,
   now: Cycle,
 ) -> (Finding, Event) {
-  proved require ahead.position == real.position
+  proved require last_taken.size == code.size and ahead.position == real.position
   proved require ahead.registers_fit(real) and ahead.memory_fits(memory, real)
 
   claim if result.0 is :request(_, address) { result.1 == :loaded(address) }

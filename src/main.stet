@@ -4,7 +4,7 @@ import io
 import system
 import ./assembler
 import ./cache { Latency, LineCount }
-import ./counts { Counts }
+import ./counts { Counts, max_instructions }
 import ./machine { Ending, Machine }
 import ./processor { Processor, Settings }
 import ./program { Program }
@@ -33,9 +33,6 @@ data AssembleOptions {
 Command is cli.Cli
 RunOptions is cli.Cli
 AssembleOptions is cli.Cli { out as "-o --out" }
-
-// The most that --max-steps can be, which would take years.
-const most_steps = 1 << 56
 
 type Failure = program_stopped(Text) | bad_input(Text) | output_lost(Text)
 
@@ -69,7 +66,7 @@ fn run(file: cli.File, options: RunOptions) {
   }
 
   var state = Machine.new(loaded), emulated = Processor.new(settings, loaded.code.size)
-  ending = emulated.run(edit state, loaded.code, options.max_steps else most_steps)
+  ending = emulated.run(edit state, loaded.code, options.max_steps else max_instructions)
 
   // What was counted is worth seeing even if the program didn't halt.
   answer = if ending is :halted(word) { "{word}" } else { "none" }

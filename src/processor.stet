@@ -1,6 +1,6 @@
 // Steps the machine, works out how long its loads take, and runs ahead while they wait.
 import ./cache { Cache, Cycle, Latency, LineCount, Origin }
-import ./counts { Counts }
+import ./counts { Counts, max_instructions, no_count_is_above_the_events }
 import ./excursion { Excursion }
 import ./instruction { Instruction, Word }
 import ./machine { Ending, Machine, plain_run }
@@ -26,6 +26,7 @@ pub type Processor {
   pub readonly counts: Counts,
 }
   claim @throttles.size == @counts.loads.size == @last_taken.size
+  claim @counts.is_in_range()
 
   // Each miss is counted once, as an excursion that its load's throttle allowed or as paused.
   claim every position, load in @counts.loads {
@@ -42,7 +43,20 @@ pub type Processor {
     0 <= load.useful <= load.requested and load.wasted() >= @cache.unread(position)
   }
 
+  // An unread line's origin is a load, and an excursion that has really started.
+  claim every address: Word {
+    if @cache.origin(address) is some(origin) {
+      origin.load < @throttles.size
+        and origin.trigger < @throttles.size
+        and origin.excursion <= @throttles[origin.trigger].excursions
+    }
+  }
+
 pub fn Processor.new(settings: Settings, code_size: Size) -> Processor {
+  claim never panics
+  claim result.is_at(0) and result.counts.instructions == 0 and not result.counts.is_clock_full()
+  claim result.policy == settings.policy and result.throttles.size == code_size
+
   Processor {
     cache: Cache.new(settings.cache_lines, settings.latency),
     baseline_cache: Cache.new(settings.cache_lines, settings.latency),
@@ -63,6 +77,10 @@ pub fn Processor.run(
   require @counts.instructions == 0  // The clock starts at zero, so a Processor is for one run.
   require code.size == @throttles.size
   require not @counts.is_clock_full()
+  proved require @is_at(0)
+
+  // No code, however wild, makes an index miss or a count overflow.
+  claim never panics
 
   // Running ahead never changes the answer, the registers or memory. A run that fills the clock
   // stops there, just as if that had been its limit of steps.
@@ -123,7 +141,7 @@ pub fn Processor.run(
 
   for step in 0..max_steps {
     invariant state == plain_run.given(old state, code, max_steps).after(step).state
-    invariant not @counts.is_clock_full()
+    invariant @is_at(step) and not @counts.is_clock_full()
     invariant has_counted(@counts, old @counts)
     invariant is_as_last_load_left(@throttles, old @throttles)
 
@@ -151,32 +169,6 @@ pub fn Processor.run(
   :out_of_steps
 }
 
-// Whether each load's counts have grown by just what the steps and the reads so far have returned.
-spec fn has_counted(counts: Counts, earlier: Counts) -> Bool {
-  steps = Excursion.step.calls
-  reads = Cache.read.calls
-  counts.loads.size == earlier.loads.size
-    and Cache.request_early.calls.size == steps.count(step => step.result is some(:request(_, _)))
-    and every position, load in counts.loads {
-      was = earlier.loads[position]
-      requests = steps.count(step => step.result is some(:request(at, _)) and at == position)
-      blocked = steps.count(step => step.result is some(:impossible(at, _)) and at == position)
-      first_reads = reads.count(access => access.result?.origin?.load == position)
-      load.requested == was.requested + requests
-        and load.impossible == was.impossible + blocked
-        and load.useful == was.useful + first_reads
-    }
-}
-
-// Whether the throttles are as the latest real load left them.
-spec fn is_as_last_load_left(throttles: [Throttle], at_first: [Throttle]) -> Bool {
-  if Processor.time_load called {
-    last Processor.time_load(left) returned _ and throttles == left.throttles
-  } else {
-    throttles == at_first
-  }
-}
-
 inline fn Processor.time_load(
   edit self,
   state: Machine,
@@ -185,7 +177,12 @@ inline fn Processor.time_load(
   address: Word,
   step: Int,
 ) {
-  proved require position < @throttles.size
+  proved require position < code.size == @throttles.size and 0 <= step < max_instructions
+  proved require @is_at(step) and not @counts.is_clock_full()
+
+  claim never panics
+  claim @is_at(step + 1)
+  claim has_counted(@counts, old @counts)
 
   spec is_miss = (old @cache).arrival(address) is none
   spec runs_ahead = is_miss and not (old @throttles)[position].is_paused(old @policy)
@@ -193,8 +190,6 @@ inline fn Processor.time_load(
   // A miss starts one excursion, unless its load is paused. Then nothing runs ahead at all.
   claim Excursion.begin.calls.size == Int(runs_ahead)
   claim if not runs_ahead { Excursion.step never called }
-
-  claim has_counted(@counts, old @counts)
 
   // A throttle is told of each of its own load's misses, and of each first read of a line that one
   // of its excursions requested. Nothing else changes it.
@@ -209,6 +204,7 @@ inline fn Processor.time_load(
       }
   }
 
+  proof no_count_is_above_the_events(@counts)
   @counts.baseline_waited += @baseline_cache.read(address, step + @counts.baseline_waited).wait
 
   now = step + @counts.waited
@@ -241,15 +237,24 @@ fn Processor.run_ahead(
   missed: Cycle,
   arrives: Cycle,
 ) {
-  proved require trigger < @throttles.size and arrives <= missed + @cache.latency
+  proved require trigger < code.size == @throttles.size
+  proved require 0 <= missed < arrives <= missed + @cache.latency
+  proved require arrives <= max_instructions + @counts.waited and @cache.is_asked_by(arrives)
+  proved require @counts.events() + (arrives - missed - 1) <= @counts.waited
 
+  claim never panics
+  claim @cache.is_asked_by(arrives)
+  claim every position, load in @counts.loads { load.runs == (old @counts).loads[position].runs }
   claim @throttles == old @throttles and Excursion.begin.calls.size == 1
-
   claim has_counted(@counts, old @counts)
 
-  // A request is credited to the excursion that made it.
-  claim before Cache.request_early(_, _, _, origin) {
-    origin.trigger == trigger and origin.excursion == (old @throttles)[trigger].excursions
+  // A request is what a step has just asked for, and is credited to the excursion that made it.
+  claim before Cache.request_early(_, address, _, origin) {
+    last Excursion.step returned :request(load, asked)
+      and address == asked
+      and origin.load == load
+      and origin.trigger == trigger
+      and origin.excursion == (old @throttles)[trigger].excursions
   }
 
   // Each step goes on from where the last one left off.
@@ -274,8 +279,16 @@ fn Processor.run_ahead(
 
   @excursion.begin(state, trigger, code[trigger].subject)
   for now in missed + 1..arrives {
+    invariant @counts.events() + (arrives - now) <= @counts.waited
     invariant has_counted(@counts, old @counts)
+    invariant @cache.is_asked_by(arrives)
+    invariant every address: Word {
+      if @cache.has_arrived(address, arrives - 1) {
+        @cache.arrival(address) == (old @cache).arrival(address)
+      }
+    }
 
+    proof no_count_is_above_the_events(@counts)
     match @excursion.step(code, @last_taken, state.memory, @cache, now) {
       :nothing => {}
       :request(load, address) => {
@@ -294,6 +307,39 @@ fn Processor.run_ahead(
       }
       :program_end => return
     }
+  }
+}
+
+// Whether nothing in the processor is from later than this many instructions into its run.
+spec fn Processor.is_at(self, step: Int) -> Bool {
+  @cache.is_asked_by(step + @counts.waited)
+    and @baseline_cache.is_asked_by(step + @counts.baseline_waited)
+    and every load in @counts.loads { load.runs <= step }
+}
+
+// Whether each load's counts have grown by just what the steps and the reads so far have returned.
+spec fn has_counted(counts: Counts, earlier: Counts) -> Bool {
+  steps = Excursion.step.calls
+  reads = Cache.read.calls
+  counts.loads.size == earlier.loads.size
+    and Cache.request_early.calls.size == steps.count(step => step.result is some(:request(_, _)))
+    and every position, load in counts.loads {
+      was = earlier.loads[position]
+      requests = steps.count(step => step.result is some(:request(at, _)) and at == position)
+      blocked = steps.count(step => step.result is some(:impossible(at, _)) and at == position)
+      first_reads = reads.count(access => access.result?.origin?.load == position)
+      load.requested == was.requested + requests
+        and load.impossible == was.impossible + blocked
+        and load.useful == was.useful + first_reads
+    }
+}
+
+// Whether the throttles are as the latest real load left them.
+spec fn is_as_last_load_left(throttles: [Throttle], at_first: [Throttle]) -> Bool {
+  if Processor.time_load called {
+    last Processor.time_load(left) returned _ and throttles == left.throttles
+  } else {
+    throttles == at_first
   }
 }
 

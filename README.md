@@ -129,11 +129,11 @@ above, and its constant. Numbers are 32 bits, little-endian.
   misses, and starts an excursion at the next. The processor obeys that throughout a run: a miss in a
   pause runs nothing ahead, every other miss starts one excursion, and each is counted as one or the
   other. An excursion is only excused when a real load reads a line that it or a later one requested.
-- Decoding a file never crashes, whatever its bytes, and nor does the processor, whatever it runs.
+- No program file crashes `run`, whatever its bytes and the options, from reading the file to printing
+  the report. That assumes that the computer has enough memory, and doesn't cover `assemble`.
 
 ## What's only tested
 Cycles and all the report's counts are compared with a slow, plain model of the processor, on random
 programs. What each label stands for is compared with a plain model too, on generated sources, and
 others are run to check that a load from a label gives its first word. The rest of the assembler, the
-report's text and the command line have example tests. That the report never crashes is tested
-too.
+report's text and the command line have example tests.

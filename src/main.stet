@@ -57,6 +57,9 @@ fn stop_reason(ending: Ending, measured: Counts) -> Text? {
 }
 
 fn run(file: cli.File, options: RunOptions) {
+  // No file and no options crash the emulator, from reading the file to printing the report.
+  claim never panics
+
   loaded = read_program(file)
   settings = Settings {
     latency: options.latency,

@@ -17,6 +17,10 @@ table Column | align: unicode.Align {
 }
 
 pub fn render(code: [Instruction], measured: Counts) -> Text {
+  proved require measured.loads.size == code.size and measured.is_in_range()
+
+  claim never panics
+
   [timing(measured), totals(measured), load_table(code, measured)].join("\n")
 }
 
@@ -36,6 +40,15 @@ fn timing(measured: Counts) -> Text {
 }
 
 fn totals(measured: Counts) -> Text {
+  proved require measured.is_in_range()
+
+  claim never panics
+
+  proof total_fits(measured, load => load.useful)
+  proof total_fits(measured, load => load.requested - load.useful)
+  proof total_fits(measured, load => load.impossible)
+  proof total_fits(measured, load => load.excursions)
+  proof total_fits(measured, load => load.paused)
   figures([
     ("Useful early requests", measured.loads.sum(load => load.useful)),
     ("Wasted early requests", measured.loads.sum(load => load.wasted())),
@@ -86,4 +99,15 @@ fn load_operands(load: Instruction) -> Text {
     [load.left, load.right].filter(register => register != 0).map(register => "r{register}")
   if load.constant != 0 or terms.is_empty() { terms.push("{i32.wrap(load.constant)}") }
   "r{load.subject}, [{terms.join(" + ")}]"
+}
+
+// Adding up some of each load's events can't overflow along the way.
+proof fn total_fits(measured: Counts, part: fn(LoadCounts) -> Int) {
+  require measured.is_in_range()
+  require every load in measured.loads { 0 <= part(load) <= load.events() }
+  claim every end in 0..=measured.loads.size {
+    0 <= measured.loads[..end].sum(part) <= measured.waited
+  }
+
+  sum_le(measured.loads, part, load => load.events())
 }

@@ -136,4 +136,4 @@ above, and its constant. Numbers are 32 bits, little-endian.
 Cycles and all the report's counts are compared with a slow, plain model of the processor, on random
 programs. What each label stands for is compared with a plain model too, on generated sources, and
 others are run to check that a load from a label gives its first word. The rest of the assembler, the
-report's text and the command line have example tests.
+report's text and the command line have example tests, which fix the bytes of every operation.

@@ -68,3 +68,30 @@ test mistake_in {
   "2nd:\na = b\n.words"                      => (1, :bad_name)
   "fly r1\n2nd: .words"                      => (2, :bad_name)
 }
+
+// People keep byte programs, so these bytes must never change. Reading back what was written
+// wouldn't notice if two opcodes or two fields were swapped.
+fn bytes_of(statement: Str) -> List<u8> { copy assemble(statement).encode()[12..] }
+
+test bytes_of {
+  "halt r1"                      => [0, 1, 0, 0, 0, 0, 0, 0]
+  "load r1, [r2 + r3 + 0x40506]" => [1, 1, 2, 3, 6, 5, 4, 0]
+  "load r1, [4 + r2]"            => [1, 1, 2, 0, 4, 0, 0, 0]
+  "store r1, [r2 + r3 + 4]"      => [2, 1, 2, 3, 4, 0, 0, 0]
+  "add r1, r2, r3 + 4"           => [3, 1, 2, 3, 4, 0, 0, 0]
+  "sub r1, r2, r3"               => [4, 1, 2, 3, 0, 0, 0, 0]
+  "mul r1, r2, -4"               => [5, 1, 2, 0, 252, 255, 255, 255]
+  "band r1, r2, r3"              => [6, 1, 2, 3, 0, 0, 0, 0]
+  "bor r1, r2, r3"               => [7, 1, 2, 3, 0, 0, 0, 0]
+  "bxor r1, r2, r3"              => [8, 1, 2, 3, 0, 0, 0, 0]
+  "shl r1, r2, r3"               => [9, 1, 2, 3, 0, 0, 0, 0]
+  "shr r1, r2, r3"               => [10, 1, 2, 3, 0, 0, 0, 0]
+  "less r13, r14, r15"           => [11, 13, 14, 15, 0, 0, 0, 0]
+  "beq r2, r3, 4"                => [12, 0, 2, 3, 4, 0, 0, 0]
+  "bne r2, r3, 4"                => [13, 0, 2, 3, 4, 0, 0, 0]
+  "blt r2, r3, 4"                => [14, 0, 2, 3, 4, 0, 0, 0]
+  "bge r2, r3, end\nend:"        => [15, 0, 2, 3, 1, 0, 0, 0]
+  "set r1, 4"                    => [3, 1, 0, 0, 4, 0, 0, 0]
+  "jump 4"                       => [12, 0, 0, 0, 4, 0, 0, 0]
+  ".memory 9\n.words 258, 0"     => [2, 1, 0, 0, 0, 0, 0, 0]
+}

@@ -134,6 +134,6 @@ above, and its constant. Numbers are 32 bits, little-endian.
 
 ## What's only tested
 Cycles and all the report's counts are compared with a slow, plain model of the processor, on random
-programs. What each label stands for is compared with a plain model too, on generated sources, and
+programs, short and long, and are checked to be the same however late the clock starts. What each label stands for is compared with a plain model too, on generated sources, and
 others are run to check that a load from a label gives its first word. The rest of the assembler, the
 report's text and the command line have example tests, which fix the bytes of every operation.

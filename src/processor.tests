@@ -136,10 +136,10 @@ fn compare_with_model(program: Program, settings: Settings, max_steps: Size) -> 
   measured
 }
 
-fn compare_sample(seed: Int) -> Counts {
+fn compare_sample(seed: Int, max_steps: Size = 400) -> Counts {
   var rng = random.new(seed)
   program = samples.any_program(edit rng)
-  compare_with_model(program, samples.any_settings(edit rng), 400)
+  compare_with_model(program, samples.any_settings(edit rng), max_steps)
 }
 
 test "a random program's state and counts match the plain model's" (seed: u32) {
@@ -154,6 +154,52 @@ test "the random programs reach every count" {
   expect runs.count(run => run.loads.any(load => load.paused > 0)) >= 20
   expect runs.count(run => run.guessed_branches > 0) >= 20
   expect runs.count(run => run.scratch_overflows > 0) >= 10
+}
+
+test "long runs match the plain model too" {
+  set_time_limit(120s)
+  runs = List.filled_by(40, seed => compare_sample(seed, 20_000))
+  expect runs.count(run => run.instructions == 20_000 and run.waited > 10_000) >= 5
+}
+
+// Random programs soon settle down. This one keeps changing its data, and so its branches.
+test "so does a long run that never settles" {
+  set_time_limit(120s)
+  program = assembler.assemble("""
+    .memory 1024
+    again: mul r1, r1, 1664525
+           add r1, r1, 1013904223
+           shr r2, r1, 23
+           load r3, [r2]
+           store r1, [r2]
+           blt r3, r1, again
+           shr r3, r3, 23
+           load r4, [r3 + 512]
+           load r5, [r2 + 512]
+           jump again
+    """)
+  settings = Settings { ..small, latency: 8, policy: Policy { patience: 2, pause: 20 } }
+  measured = compare_with_model(program, settings, 100_000)
+  expect measured.loads.sum(load => load.useful) > 100 and measured.guessed_branches > 100
+}
+
+// The run passes each of these times, which would take too long to reach by running.
+test "a run's counts are the same however late its clock starts" (seed: u32) {
+  var rng = random.new(seed)
+  program = samples.any_program(edit rng)
+  settings = samples.any_settings(edit rng)
+  start = each(1 << 31, 1 << 32, 1 << 53, 1 << 62) - rng.below(400)
+
+  var early = Processor.new(settings, program.code.size), late = copy early
+  var state = Machine.new(program), late_state = Machine.new(program)
+  late.counts.waited = start
+  late.counts.baseline_waited = start
+  expect late.run(edit late_state, program.code, 400) == early.run(edit state, program.code, 400)
+  expect late.counts == Counts {
+    ..early.counts,
+    waited: start + early.counts.waited,
+    baseline_waited: start + early.counts.baseline_waited,
+  }
 }
 
 // Most of these fault or leave the code, often in the middle of an excursion.

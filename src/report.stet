@@ -108,6 +108,4 @@ proof fn total_fits(measured: Counts, part: fn(LoadCounts) -> Int) {
   claim every end in 0..=measured.loads.size {
     0 <= measured.loads[..end].sum(part) <= measured.waited
   }
-
-  sum_le(measured.loads, part, load => load.events())
 }

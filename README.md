@@ -104,36 +104,51 @@ with `cat`. An instruction is its opcode, a byte each for the registers that are
 above, and its constant. Numbers are 32 bits, little-endian.
 
 ## What's proved
+**The answer**
 - A run ends with the same answer or fault, registers and memory as it would with no cache and no
   excursions. If the clock runs out, that's so up to where it stopped. Both runs share the code for
   what an instruction means, which is only tested.
-- A provisional load is impossible just if a register in its address is unknown, and then asks for
-  nothing. Otherwise it asks for exactly its address, if that's in memory and isn't already held.
+
+**Unknown values**
 - A calculation is unknown just if one of its operands is. A provisional load takes what was stored
   at its address, known or not, or else memory's word if that has arrived, and is otherwise unknown.
+- A provisional load is impossible just if a register in its address is unknown, and then asks for
+  nothing. Otherwise it asks for exactly its address, if that's in memory and isn't already held.
 - No known value is stale or made up. If the real machine has the words that an excursion knows, it
-  still has them after a step of each, whatever the unknown words are. The two only part at a guessed
-  branch, or at a store whose address is unknown.
+  still has them after a step of each, whatever the unknown words are. Until the excursion ends, the
+  two only part at a guessed branch, or at a store whose address is unknown.
 - Neither the start of an excursion nor any step of it depends on a word that the cache says hasn't
   arrived. The word that's being waited for never counts as arrived, and nor does one that the same
   excursion requested.
 - The only addresses that reach the cache are those of real loads, and those that an excursion's
-  step has just asked for. A line that's in the cache or on its way is never requested again. Which
-  line is evicted is only tested.
-- Each early request is counted once, for the load that made it. It's useful if a real load reads its
-  line before that's evicted, and otherwise wasted. Neither count is ever negative, and an impossible
-  request is in neither.
-- The scratch store returns the last value put at each address, and refuses only a new address when
-  it's full. A run allocates no memory once it has started.
+  step has just asked for. A line that's in the cache or on its way isn't requested again.
+
+**Counts and pauses**
+- Each early request is counted once, for the load that it's for. It's useful if a real load reads
+  its line before that's evicted, and otherwise wasted. Neither count is ever negative, and an
+  impossible request is in neither. Putting those counts in the report is only tested.
 - A load is paused just when it has run out of patience. It then sits out exactly the set number of
-  misses, and starts an excursion at the next. The processor obeys that throughout a run: a miss in a
-  pause runs nothing ahead, every other miss starts one excursion, and each is counted as one or the
-  other. An excursion is only excused when a real load reads a line that it or a later one requested.
-- No program file crashes `run`, whatever its bytes and the options, from reading the file to printing
-  the report. That assumes that the computer has enough memory, and doesn't cover `assemble`.
+  misses, and starts an excursion at the next. A load's excursion counts against it until a real load
+  reads a line that it or a later one requested, or until a pause begins.
+- The processor obeys that throughout a run. A miss in a pause runs nothing ahead, every other miss
+  starts one excursion, and each is counted as one or the other.
+
+**The scratch store**
+- A provisional store to a known address goes into the scratch store, or else ends the excursion.
+- The scratch store returns the last value put at each address, never holds more than it has room
+  for, and refuses only a new address when it's full. A run allocates no memory once it has started.
+
+**Crashes**
+- No program file crashes `run`, whatever its bytes and the options, from reading the file to
+  printing the report. That assumes that the computer has enough memory. It doesn't cover `assemble`,
+  or reading the command line and printing an error.
 
 ## What's only tested
-Cycles and all the report's counts are compared with a slow, plain model of the processor, on random
-programs, short and long, and are checked to be the same however late the clock starts. What each label stands for is compared with a plain model too, on generated sources, and
-others are run to check that a load from a label gives its first word. The rest of the assembler, the
-report's text and the command line have example tests, which fix the bytes of every operation.
+- **Timing:** the cycles, which line is evicted, which way a branch is guessed, and where an excursion
+  ends. These and all the report's counts are compared with a slow, plain model of the processor, on
+  random programs and on long runs. They're also checked to be the same however late the clock starts.
+- **Labels:** what each stands for is compared with a plain model too, on generated sources, and
+  others are run to check that a load from a label gives its first word.
+- **The rest** of the assembler, the report's text and the command line have example tests, which
+  include the exact bytes of every operation. The assembler's indexes and counters are checked as it
+  runs.

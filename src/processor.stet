@@ -266,6 +266,13 @@ fn Processor.run_ahead(
     }
   }
 
+  // No step follows a store that wasn't kept, a halt or a fault, as it could read a stale word.
+  claim before Excursion.step(_, _, _, _, _, _) {
+    if Excursion.step called {
+      last Excursion.step returned finding and finding is not (:scratch_full | :program_end)
+    }
+  }
+
   // A step only sees what's there during the wait. Nothing that it requests arrives in time.
   claim before Excursion.step(_, its_code, last_taken, memory, lines, now) {
     its_code == code

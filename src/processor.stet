@@ -191,6 +191,12 @@ inline fn Processor.time_load(
   claim Excursion.begin.calls.size == Int(runs_ahead)
   claim if not runs_ahead { Excursion.step never called }
 
+  // The run and any miss are counted for this load, and for no other.
+  claim every at, earlier in (old @counts).loads {
+    @counts.loads[at].runs == earlier.runs + Int(at == position)
+      and @counts.loads[at].misses == earlier.misses + Int(is_miss and at == position)
+  }
+
   // A throttle is told of each of its own load's misses, and of each first read of a line that one
   // of its excursions requested. Nothing else changes it.
   claim every load, earlier in old @throttles {

@@ -56,6 +56,7 @@ pub fn Processor.new(settings: Settings, code_size: Size) -> Processor {
   claim never panics
   claim result.is_at(0) and result.counts.instructions == 0 and not result.counts.is_clock_full()
   claim result.policy == settings.policy and result.throttles.size == code_size
+  claim every throttle in result.throttles { throttle.is_fresh() }
 
   Processor {
     cache: Cache.new(settings.cache_lines, settings.latency),

@@ -14,13 +14,20 @@ pub type Throttle {
   pause_left: Size = 0,
 } where 0 <= excused <= excursions
 
-pub fn Throttle.new() -> Throttle { Throttle {} }
+pub fn Throttle.new() -> Throttle {
+  claim result.is_fresh()
+
+  Throttle {}
+}
 
 // Records a miss, and returns whether it starts an excursion.
 pub fn Throttle.admit(edit self, policy: Policy) -> Bool {
   // A load is held back just if it's in a pause, which only begins when its patience has run out.
   claim result == not (old self).is_paused(policy)
   claim @excursions == old @excursions + Int(result)
+
+  // An excursion leaves no pause behind it, so only a loss of patience can hold the next miss back.
+  claim if result { @pause_left == 0 }
 
   // Each excursion adds to the fruitless ones, and a pause gives the load its full patience again.
   claim @fruitless()
@@ -54,6 +61,9 @@ pub fn Throttle.credit(edit self, excursion: Int) {
 
 // How many of the latest excursions in a row have found nothing useful since the last pause.
 spec fn Throttle.fruitless(self) -> Int { @excursions - @excused }
+
+// Whether the load has its full patience, and no pause to sit out.
+pub spec fn Throttle.is_fresh(self) -> Bool { @fruitless() == 0 and @pause_left == 0 }
 
 // Whether the next miss is part of a pause.
 pub spec fn Throttle.is_paused(self, policy: Policy) -> Bool {

@@ -28,6 +28,10 @@ pub fn Scratch.put(edit self, address: Word, value: Value) -> Bool {
     @get(other) == if result and other == address { value } else { (old self).get(other) }
   }
 
+  // Only a new address takes up room.
+  claim @size == old @size + Int(result and (old self).get(address) is none)
+  claim @capacity == old @capacity
+
   if @slot_of(address) is some(slot) {
     @values[slot] = value
     return true

@@ -93,6 +93,13 @@ pub inline fn Excursion.step(
     }
   }
 
+  // No other register changes, so none becomes unknown without a cause.
+  claim every register in 0..register_count {
+    if not (old self).writes_next(code, register) {
+      @registers[register] == (old @registers)[register]
+    }
+  }
+
   // A store to a known address is kept, even if its value is unknown, or else the excursion ends.
   // Nothing else changes the scratch store.
   claim every address: Word {
@@ -195,6 +202,11 @@ spec fn Excursion.stores_next(self, code: [Instruction], address: Word) -> Value
   (:known(left), :known(right)) = (@registers[next.left], @registers[next.right]) else return none
   if next.operation is not :store or left +% right +% next.constant != address { return none }
   @registers[next.subject]
+}
+
+spec fn Excursion.writes_next(self, code: [Instruction], register: Int) -> Bool {
+  next = code.get(@position) else return false
+  next.subject == register and next.operation.kind is :calculate | :load
 }
 
 spec fn Excursion.knows_operands(self, next: Instruction) -> Bool {

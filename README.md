@@ -112,11 +112,12 @@ above, and its constant. Numbers are 32 bits, little-endian.
 **Unknown values**
 - A calculation is unknown just if one of its operands is. A provisional load takes what was stored
   at its address, known or not, or else memory's word if that has arrived, and is otherwise unknown.
+  No other register changes.
 - A provisional load is impossible just if a register in its address is unknown, and then asks for
   nothing. Otherwise it asks for exactly its address, if that's in memory and isn't already held.
-- No known value is stale or made up. If the real machine has the words that an excursion knows, it
-  still has them after a step of each, whatever the unknown words are. Until the excursion ends, the
-  two only part at a guessed branch, or at a store whose address is unknown.
+- Each value that an excursion knows is the one that the real run would have there, until it guesses
+  a branch or skips a store whose address is unknown. After that, it may request an address that the
+  real run never uses.
 - Neither the start of an excursion nor any step of it depends on a word that the cache says hasn't
   arrived. The word that's being waited for never counts as arrived, and nor does one that the same
   excursion requested.
@@ -126,17 +127,19 @@ above, and its constant. Numbers are 32 bits, little-endian.
 **Counts and pauses**
 - Each early request is counted once, for the load that it's for. It's useful if a real load reads
   its line before that's evicted, and otherwise wasted. Neither count is ever negative, and an
-  impossible request is in neither. Putting those counts in the report is only tested.
+  impossible request is in neither.
 - A load is paused just when it has run out of patience. It then sits out exactly the set number of
-  misses, and starts an excursion at the next. A load's excursion counts against it until a real load
-  reads a line that it or a later one requested, or until a pause begins.
+  misses, and starts an excursion at the next. An excursion counts against the load's patience until
+  a real load reads a line that it, or a later excursion of that load, requested. A pause restores
+  the load's patience.
 - The processor obeys that throughout a run. A miss in a pause runs nothing ahead, every other miss
-  starts one excursion, and each is counted as one or the other.
+  starts one excursion, and each is counted for its load as one or the other.
 
 **The scratch store**
 - A provisional store to a known address goes into the scratch store, or else ends the excursion.
 - The scratch store returns the last value put at each address, never holds more than it has room
-  for, and refuses only a new address when it's full. A run allocates no memory once it has started.
+  for, and refuses only a new address when it's full. Storing to an address again takes no more room.
+- A run allocates no memory once it has started.
 
 **Crashes**
 - No program file crashes `run`, whatever its bytes and the options, from reading the file to
@@ -144,11 +147,13 @@ above, and its constant. Numbers are 32 bits, little-endian.
   or reading the command line and printing an error.
 
 ## What's only tested
+- **The way in and out:** that the processor gets the program that's in the file and the options that
+  you gave, and that the report prints its answer and its counts. These have example tests, and
+  generated programs are written as bytes and read back.
 - **Timing:** the cycles, which line is evicted, which way a branch is guessed, and where an excursion
   ends. These and all the report's counts are compared with a slow, plain model of the processor, on
   random programs and on long runs. They're also checked to be the same however late the clock starts.
 - **Labels:** what each stands for is compared with a plain model too, on generated sources, and
   others are run to check that a load from a label gives its first word.
-- **The rest** of the assembler, the report's text and the command line have example tests, which
-  include the exact bytes of every operation. The assembler's indexes and counters are checked as it
-  runs.
+- **The rest** of the assembler has example tests, which include the exact bytes of every operation.
+  Its indexes and counters are checked as it runs.

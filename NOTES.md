@@ -1,7 +1,23 @@
 # Notes
 
 ## Open questions about the spec
-None.
+- **Should a load run ahead while it waits for a line that's already on its way?** The spec says
+  "while a load is stalled", but only a miss starts an excursion. So a request that's made late in an
+  excursion can leave its load idle for nearly the whole latency, and cost more than it saves. Running
+  ahead there would change the cycles and counts, and you'd have to say whether it counts toward a
+  pause.
+- **Should a store to an unknown address make later provisional loads unknown?** It's skipped, so a
+  later load may take the old word, and the report then shows a wasted request for a lookup that
+  really had to wait. The alternative calls it impossible, along with lookups that the store never
+  touched.
+- **Should a byte program say how many words of data it has?** Its data runs to the end of the file,
+  so that `cat` can add an index. But a file that's cut short between two words then runs with zeros
+  for the rest, and gives another answer with no warning. A count would change the format.
+- **Should a CR by itself end a line, or be refused?** Only LF and CR LF end one. So a comment hides
+  what follows a lone CR, and a source with only CRs that begins with a comment assembles to an empty
+  program. Either alternative is an exception to rule 8.
+- **Should `needs` name both loads, when an address lacks two?** It names the one that the first
+  unknown register lacks, so `[r1 + r2]` and `[r2 + r1]` can blame different loads.
 
 ## Rules that must always hold
 1. Running ahead never changes my program's answer, its registers or its memory.
@@ -38,4 +54,6 @@ None.
   during a pause, the pause goes on. After a pause, the load has its full patience again.
 - A program that writes to r0 is refused. An instruction that faults isn't counted.
 - A label can be used before it's defined, except in a `name = …` line, which sees only earlier names.
+- A source is UTF-8, even in its comments. A line has at most one label, and a `name = …` line has none.
+- Each number in a constant has to fit in 32 bits, but their sum wraps, even in `.memory`.
 - `assemble` refuses to overwrite its source, and replaces its output whole or not at all.

@@ -1,23 +1,7 @@
 # Notes
 
 ## Open questions about the spec
-- **Should a load run ahead while it waits for a line that's already on its way?** The spec says
-  "while a load is stalled", but only a miss starts an excursion. So a request that's made late in an
-  excursion can leave its load idle for nearly the whole latency, and cost more than it saves. Running
-  ahead there would change the cycles and counts, and you'd have to say whether it counts toward a
-  pause.
-- **Should a store to an unknown address make later provisional loads unknown?** It's skipped, so a
-  later load may take the old word, and the report then shows a wasted request for a lookup that
-  really had to wait. The alternative calls it impossible, along with lookups that the store never
-  touched.
-- **Should a byte program say how many words of data it has?** Its data runs to the end of the file,
-  so that `cat` can add an index. But a file that's cut short between two words then runs with zeros
-  for the rest, and gives another answer with no warning. A count would change the format.
-- **Should a CR by itself end a line, or be refused?** Only LF and CR LF end one. So a comment hides
-  what follows a lone CR, and a source with only CRs that begins with a comment assembles to an empty
-  program. Either alternative is an exception to rule 8.
-- **Should `needs` name both loads, when an address lacks two?** It names the one that the first
-  unknown register lacks, so `[r1 + r2]` and `[r2 + r1]` can blame different loads.
+None.
 
 ## Rules that must always hold
 1. Running ahead never changes my program's answer, its registers or its memory.
@@ -31,6 +15,11 @@
 7. Loading from a label on data gives me the first word that I wrote there, however my code and data
    are ordered, unless I've stored over it.
 8. A source with no label on data keeps its bytes from one version of the assembler to the next.
+9. Every real instruction, cycle and early request is in exactly one row of the table of lookups, so
+   its columns add up to the report's totals.
+10. Marks only watch: the exit code and everything above the table of lookups are the same without
+    them.
+11. The `waited` column adds up to the cycles running ahead, less the instructions.
 
 ## Other rules that a user would notice
 - Every instruction takes one cycle, and a load first waits for its line. Restoring the registers is
@@ -49,6 +38,7 @@
 - An excursion ends early at a halt, at a fault, or at a store that the scratch store has no room
   for. A provisional fault is neither reported nor counted.
 - A calculation with an unknown operand is unknown, even `band r1, r2, 0`.
+- When an address lacks two loads, `needs` names the one that its first unknown register lacks.
 - A pause counts that load's own misses, and not those of other loads.
 - An excursion counts as fruitless until a real load reads a line that it requested. If that happens
   during a pause, the pause goes on. After a pause, the load has its full patience again.
@@ -56,4 +46,8 @@
 - A label can be used before it's defined, except in a `name = …` line, which sees only earlier names.
 - A source is UTF-8, even in its comments. A line has at most one label, and a `name = …` line has none.
 - Each number in a constant has to fit in 32 bits, but their sum wraps, even in `.memory`.
+- A mark passes over `.words` lines to reach its instruction, even though a label on the mark's line
+  stops at them.
+- Of several marks with no instruction below them, the first is the one that's refused.
+- A byte program is refused if it has a mark that the assembler couldn't have written.
 - `assemble` refuses to overwrite its source, and replaces its output whole or not at all.

@@ -103,6 +103,12 @@ then memory's first words, to the end of the file. So you can append an index of
 with `cat`. An instruction is its opcode, a byte each for the registers that are called r1, r2 and r3
 above, and its constant. Numbers are 32 bits, little-endian.
 
+Two mistakes get no warning:
+- **A byte program that's cut short between two data words** still runs, with zeros for the words
+  that it lost, and so may give another answer.
+- **A lone CR doesn't end a line** of source. Only LF and CR LF do. So a comment hides whatever
+  follows a lone CR, and a source with only CRs that begins with a comment is an empty program.
+
 ## What's proved
 **The answer**
 - A run ends with the same answer or fault, registers and memory as it would with no cache and no

@@ -25,9 +25,9 @@ Excursions                         126
   branches guessed                   0
 Misses during a pause                0
 
-at  load              runs  misses  excursions  paused  useful  wasted  impossible  needs
- 8  r2, [r1]         2,000       1           1       0     124       0           0
- 9  r3, [r2 + 2048]  2,000     125         125       0   1,875       0         516  load 8
+at  load              runs  misses  waited  excursions  paused  useful  wasted  impossible  needs
+ 8  r2, [r1]         2,000       1     100           1       0     124       0           0
+ 9  r3, [r2 + 2048]  2,000     125  12,500         125       0   1,875       0         516  load 8
 ```
 
 | Example | Lookup | Speed | Why |
@@ -42,6 +42,7 @@ The table has a row for each load, and `at` is its position in the code, countin
 | Column | It counts |
 |-|-|
 | runs, misses | Real executions, and those whose line was neither in the cache nor on its way |
+| waited | Cycles that it really waited when running ahead, even for a line that was already on its way. The column adds up to the cycles running ahead, less the instructions |
 | excursions, paused | Its misses that started an excursion, and those that didn't |
 | useful | Early requests for this load whose line a real load went on to read |
 | wasted | Those whose line was evicted first, or was never read |

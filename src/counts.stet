@@ -12,6 +12,7 @@ pub const max_waited = 9_000_000_000_000_000_000
 pub data LoadCounts {
   runs: Int = 0,
   misses: Int = 0,
+  waited: Int = 0,      // Cycles, including those for a line that was already on its way.
   excursions: Int = 0,  // Those that its misses started.
   paused: Int = 0,      // Misses that started none.
 

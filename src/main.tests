@@ -46,8 +46,8 @@ test "a byte program's answer and its timing are printed" with scenarios {
       branches guessed               0
     Misses during a pause            0
 
-    at  load     runs  misses  excursions  paused  useful  wasted  impossible  needs
-     0  r1, [0]     1       1           1       0       0       0           0
+    at  load     runs  misses  waited  excursions  paused  useful  wasted  impossible  needs
+     0  r1, [0]     1       1   1,000           1       0       0       0           0
 
     """
 
@@ -157,7 +157,7 @@ test "a posting list's lookups overlap" with scenarios {
     printed = report_for(postings)
     expect line_of(printed, "Answer:") == "254872"
     expect line_of(printed, "Running ahead is") == "6.78 times as fast."
-    expect line_of(printed, " 9") == "r3, [r2 + 2048] 2,000 125 125 0 1,875 0 516 load 8"
+    expect line_of(printed, " 9") == "r3, [r2 + 2048] 2,000 125 12,500 125 0 1,875 0 516 load 8"
   })
 }
 
@@ -208,8 +208,8 @@ test "a lookup through labels on data reads the words that they name" with scena
   with_tool(() => {
     printed = report_for(index)
     expect line_of(printed, "Answer:") == "300"
-    expect line_of(printed, " 0") == "r1, [0] 1 1 1 0 0 0 0"
-    expect line_of(printed, " 1") == "r2, [r1 + 2] 1 0 0 0 0 0 1 load 0"
+    expect line_of(printed, " 0") == "r1, [0] 1 1 100 1 0 0 0 0"
+    expect line_of(printed, " 1") == "r2, [r1 + 2] 1 0 0 0 0 0 0 1 load 0"
   })
 }
 
@@ -232,8 +232,8 @@ test "data can follow the code, and name other data" with scenarios {
   with_tool(() => {
     printed = report_for(nodes)
     expect line_of(printed, "Answer:") == "975"
-    expect line_of(printed, " 1") == "r2, [r1 + 1] 3 1 1 0 0 0 0"
-    expect line_of(printed, " 3") == "r1, [r1] 3 0 0 0 0 0 0"
+    expect line_of(printed, " 1") == "r2, [r1 + 1] 3 1 100 1 0 0 0 0"
+    expect line_of(printed, " 3") == "r1, [r1] 3 0 0 0 0 0 0 0"
   })
 }
 
@@ -262,8 +262,8 @@ test "a label above its data has that address, even in a definition between them
   with_tool(() => {
     printed = report_for(summed)
     expect line_of(printed, "Answer:") == "70"
-    expect line_of(printed, " 2") == "r3, [3] 1 1 1 0 0 0 0"
-    expect line_of(printed, " 3") == "r4, [r1] 2 0 0 0 0 0 0"
+    expect line_of(printed, " 2") == "r3, [3] 1 1 100 1 0 0 0 0"
+    expect line_of(printed, " 3") == "r4, [r1] 2 0 0 0 0 0 0 0"
   })
 }
 
@@ -284,6 +284,6 @@ test "labels on code keep their positions when data comes between instructions" 
   with_tool(() => {
     printed = report_for(mixed)
     expect line_of(printed, "Answer:") == "1006"
-    expect line_of(printed, " 3") == "r2, [7] 1 1 1 0 0 0 0"
+    expect line_of(printed, " 3") == "r2, [7] 1 1 100 1 0 0 0 0"
   })
 }

@@ -9,6 +9,7 @@ import ./program { Program }
 pub data Tally {
   runs: Int = 0,
   misses: Int = 0,
+  waited: Int = 0,
   excursions: Int = 0,
   paused: Int = 0,
   useful: Int = 0,
@@ -99,7 +100,9 @@ fn Model.real_step(edit self) -> Ending? {
     return :bad_address(at, value)
   }
 
+  started = @cycles
   if current.operation is :load { @wait_for(Int(value) / 16) }
+  @tallies[at].waited += @cycles - started
 
   @cycles += 1
   @position += 1

@@ -218,6 +218,7 @@ inline fn Processor.time_load(
   access = @cache.read(address, now)
   @counts.waited += access.wait
   @counts.loads[position].runs += 1
+  @counts.loads[position].waited += access.wait
   if access.origin is some(origin) {
     @counts.loads[origin.load].useful += 1
     @throttles[origin.trigger].credit(origin.excursion)

@@ -22,7 +22,7 @@ fn measure(source: Str, settings: Settings = small, max_steps: Size = 10_000) ->
 test "an instruction takes a cycle, and a miss adds the latency" {
   measured = measure("store r0, [0]\nload r1, [0]\nload r1, [1]\nhalt r1")
   expect measured.cycles() == 4 + 20
-  expect measured.loads[1] == LoadCounts { runs: 1, misses: 1, excursions: 1 }
+  expect measured.loads[1] == LoadCounts { runs: 1, misses: 1, waited: 20, excursions: 1 }
   expect measured.loads[2] == LoadCounts { runs: 1 }
 }
 
@@ -41,7 +41,14 @@ test "dependent loads wait one after the other" {
   measured = measure(".words 100\nload r1, [0]\nload r2, [r1]\nhalt r2")
   expect measured.cycles() == 3 + 40 and measured.baseline_cycles() == 3 + 40
   expect measured.loads[1]
-    == LoadCounts { runs: 1, misses: 1, excursions: 1, impossible: 1, needs: 0 }
+    == LoadCounts { runs: 1, misses: 1, waited: 20, excursions: 1, impossible: 1, needs: 0 }
+}
+
+test "a load's wait for a line that's already on its way is counted, though it's no miss" {
+  // The excursion's guess takes it three instructions longer to reach the last load.
+  detour = "set r3, 1\n".repeat(3)
+  measured = measure("load r1, [0]\nbeq r1, r0, last\n{detour}last: load r2, [100]\nhalt r2")
+  expect measured.loads[5] == LoadCounts { runs: 1, waited: 3, requested: 1, useful: 1 }
 }
 
 test "a wrong guess wastes a request" {
@@ -101,8 +108,9 @@ test "a load whose excursions find nothing pauses, while one that helps others g
     blt r1, r2, again
     halt r1
     """)
-  expect measured.loads[1] == LoadCounts { runs: 10, misses: 10, excursions: 4, paused: 6 }
-  expect measured.loads[22] == LoadCounts { runs: 10, misses: 10, excursions: 10 }
+  expect measured.loads[1]
+    == LoadCounts { runs: 10, misses: 10, waited: 200, excursions: 4, paused: 6 }
+  expect measured.loads[22] == LoadCounts { runs: 10, misses: 10, waited: 200, excursions: 10 }
   expect measured.loads[23] == LoadCounts { runs: 10, requested: 10, useful: 10 }
 }
 
@@ -110,6 +118,7 @@ fn tally_of(load: LoadCounts) -> Tally {
   Tally {
     runs: load.runs,
     misses: load.misses,
+    waited: load.waited,
     excursions: load.excursions,
     paused: load.paused,
     useful: load.useful,
@@ -131,6 +140,7 @@ fn compare_with_model(program: Program, settings: Settings, max_steps: Size) -> 
   expect measured.cycles() == ahead.cycles
   expect measured.baseline_cycles() == waiting.cycles
   expect measured.loads.map(tally_of) == ahead.tallies
+  expect measured.loads.sum(load => load.waited) == measured.cycles() - measured.instructions
   expect measured.guessed_branches == ahead.guesses
   expect measured.scratch_overflows == ahead.overflows
   measured

@@ -8,6 +8,7 @@ table Column | align: unicode.Align {
   load       | :left
   runs       | :right
   misses     | :right
+  waited     | :right
   excursions | :right
   paused     | :right
   useful     | :right
@@ -81,6 +82,7 @@ fn cell(column: Column, position: Size, load: Instruction, tally: LoadCounts) ->
     :load => load_operands(load)
     :runs => tally.runs.with_commas()
     :misses => tally.misses.with_commas()
+    :waited => tally.waited.with_commas()
     :excursions => tally.excursions.with_commas()
     :paused => tally.paused.with_commas()
     :useful => tally.useful.with_commas()

@@ -11,6 +11,7 @@ test "each count is in its own column, and in its own total" {
   first = LoadCounts {
     runs: 9000,
     misses: 30,
+    waited: 1700,
     excursions: 10,
     paused: 20,
     requested: 90,
@@ -22,6 +23,7 @@ test "each count is in its own column, and in its own total" {
   last = LoadCounts {
     runs: 800,
     misses: 3,
+    waited: 300,
     excursions: 1,
     paused: 2,
     requested: 9,
@@ -53,9 +55,9 @@ test "each count is in its own column, and in its own total" {
       branches guessed               70
     Misses during a pause            22
 
-    at  load       runs  misses  excursions  paused  useful  wasted  impossible  needs
-     0  r1, [5]   9,000      30          10      20      40      50          60  load 2
-     2  r2, [r1]    800       3           1       2       4       5           6  itself
+    at  load       runs  misses  waited  excursions  paused  useful  wasted  impossible  needs
+     0  r1, [5]   9,000      30   1,700          10      20      40      50          60  load 2
+     2  r2, [r1]    800       3     300           1       2       4       5           6  itself
 
     """
 }

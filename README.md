@@ -104,6 +104,12 @@ then memory's first words, to the end of the file. So you can append an index of
 with `cat`. An instruction is its opcode, a byte each for the registers that are called r1, r2 and r3
 above, and its constant. Numbers are 32 bits, little-endian.
 
+A program with marks begins with `RUNM` in place of `RUNA`. Between its instructions and its words,
+it has the number of marks, which is at least 1, and then each mark, in the code's order. A mark is
+three numbers and then its kind's name, with no padding. The numbers are its instruction's position,
+its key's register and the name's length in bytes. For `.done`, the last two are 0. The words still
+come last, so `cat` still works.
+
 Two mistakes get no warning:
 - **A byte program that's cut short between two data words** still runs, with zeros for the words
   that it lost, and so may give another answer.

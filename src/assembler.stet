@@ -1,5 +1,6 @@
 // Turns assembly text into a byte program. README.md describes the syntax.
 import ./instruction { Instruction, Operation, Register, Word }
+import ./name { is_name, register_number }
 import ./program { MemorySize, Program }
 
 pub table Problem   | message: LogLine {
@@ -108,13 +109,6 @@ fn define(edit names: Names, name: Str, value: Word) {
   if not is_name(name) { fail Problem.bad_name }
   if names.has(name) { fail Problem.repeated_name }
   names[name] = value
-}
-
-fn is_name(text: Str) -> Bool {
-  first = text.get(0) else return false
-  not first.is_digit()
-    and register_number(text) is none
-    and text.bytes.all(byte => byte.is_letter() or byte.is_digit() or byte == '_')
 }
 
 fn Statement.parse(line_number: Int, text: Str) -> Statement {
@@ -237,8 +231,6 @@ fn parse_number(text: Str) -> Word {
   if not (-(1 << 31) <= number < 1 << 32) { fail Problem.not_a_constant }
   Word.wrap(number)
 }
-
-fn register_number(text: Str) -> Int? { (try text.strip_prefix("r")).parse_digits(10) }
 
 fn parse_register(text: Str) -> Register {
   number = register_number(text) else fail Problem.not_a_register

@@ -77,10 +77,12 @@ counts words. Arithmetic wraps, comparisons are unsigned, and a shift's count is
 | 12 to 15 | `beq r2, r3, label`, `bne`, `blt`, `bge` | Branches if r2 is =, ≠, < or ≥ r3 |
 | | `set r1, 5`, `jump label` | Short for `add r1, r0, 5` and `beq r0, r0, label` |
 | | `.memory 1000`, then `.words 1, 2, 3` | Memory's size, and its contents from address 0 on. The rest is zero |
+| | `.lookup title, r7` | Marks the next instruction: a lookup of the kind `title` begins there. Its key is r7's value just before that instruction |
+| | `.done` | Marks the next instruction: work outside any lookup begins there |
 | | `label:`, `name = 0x10`, `; comment` | A constant is a sum of numbers and names, such as `name + -1` |
 
 A label names the first instruction or `.words` line that's on its own line or below it. Blank lines,
-comments, other labels, `name = …` lines and `.memory` are passed over.
+comments, other labels, `name = …` lines, marks and `.memory` are passed over.
 
 | If it names | The label is |
 |-|-|
@@ -98,6 +100,10 @@ a `name = …` line below the label.
     load r1, [postings]
     load r2, [r1 + lengths]
     halt r2                          ; The answer is 300.
+
+A mark takes no position and no cycle. It needs an instruction below it, and an instruction can have
+only one. A kind's name is spelled like a label's, but never clashes with one, and several marks may
+name one kind.
 
 A byte program is `RUNA`, the number of instructions, memory's size in words, the instructions, and
 then memory's first words, to the end of the file. So you can append an index of your own to one

@@ -1,5 +1,6 @@
 // Turns assembly text into a byte program. README.md describes the syntax.
 import ./instruction { Instruction, Operation, Register, Word }
+import ./mark { KindName, Mark, Work }
 import ./name { is_name, register_number }
 import ./program { MemorySize, Program }
 
@@ -15,6 +16,8 @@ pub table Problem   | message: LogLine {
   repeated_name     | "this name is already defined"
   bad_memory_size   | "memory's size is given once, and is at most 16777216 words"
   too_much_data     | "the data doesn't fit in the .memory that was given above it"
+  second_mark       | "the next instruction already has a mark"
+  nothing_to_mark   | "there is no instruction below this mark"
 }
 
 pub data Mistake { line_number: Int, problem: Problem }
@@ -36,6 +39,7 @@ type Outline {
   // What a label can stand for, in the source's order: each instruction's position, the address at
   // which each `.words` line begins, and lastly the position past the code.
   places: List<Word> = [],
+  code_size: Size = 0,
 }
 
 // The registers and constants of an operand such as `r1 + r2 + table`.
@@ -53,12 +57,17 @@ pub fn assemble(source: Str) -> Program {
 
   var parts = Parts {}
   for statement in outline.statements {
-    parts.add(statement, names) catch problem {
+    parts.add(statement, names, outline.code_size) catch problem {
       fail Mistake { line_number: statement.line_number, problem }
     }
   }
 
-  Program { code: parts.code, memory_size: parts.memory_size else 0, words: parts.words }
+  Program {
+    code: parts.code,
+    memory_size: parts.memory_size else 0,
+    words: parts.words,
+    marks: parts.marks,
+  }
 }
 
 // Refuses nothing, so that mistakes are reported in the order that `assemble` meets them.
@@ -82,6 +91,7 @@ fn Outline.parse(source: Str) -> Outline {
   }
 
   outline.places.push(position)
+  outline.code_size = position
   outline
 }
 
@@ -119,10 +129,14 @@ fn Statement.parse(line_number: Int, text: Str) -> Statement {
 }
 
 // The program so far.
-type Parts { code: List<Instruction> = [], memory_size: MemorySize? = none, words: List<Word> = [] }
-  where words.size <= (memory_size else 0)
+type Parts {
+  code: List<Instruction> = [],
+  memory_size: MemorySize? = none,
+  words: List<Word> = [],
+  marks: List<Mark> = [],
+} where words.size <= (memory_size else 0)
 
-fn Parts.add(edit self, statement: Statement, names: Names) {
+fn Parts.add(edit self, statement: Statement, names: Names, code_size: Size) {
   match statement.verb {
     ".memory" => {
       [operand] = statement.operands else fail Problem.operand_count
@@ -135,12 +149,29 @@ fn Parts.add(edit self, statement: Statement, names: Names) {
       if @words.size >= (@memory_size else 0) { fail Problem.too_much_data }
       @words.push(word)
     }
+    ".lookup" => {
+      [name, key] = statement.operands else fail Problem.operand_count
+      kind = KindName.of(name) else fail Problem.bad_name
+      @mark_next(:lookup(kind, parse_register(key)), code_size)
+    }
+    ".done" => {
+      if not statement.operands.is_empty() { fail Problem.operand_count }
+      @mark_next(:outside, code_size)
+    }
     else => {
       parsed = parse_statement(statement.verb, statement.operands, names)
       if parsed.writes_r0() { fail Problem.writes_r0 }
       @code.push(parsed)
     }
   }
+}
+
+// `code_size` is how many instructions the whole source has.
+fn Parts.mark_next(edit self, take begins: Work, code_size: Size) {
+  position = @code.size
+  if position == code_size { fail Problem.nothing_to_mark }
+  if @marks.last()?.position == position { fail Problem.second_mark }
+  @marks.push(Mark { position, begins })
 }
 
 // `set` and `jump` are shorthand for other instructions.

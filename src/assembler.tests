@@ -69,6 +69,52 @@ test mistake_in {
   "fly r1\n2nd: .words"                      => (2, :bad_name)
 }
 
+test "a mark is on the next instruction, and changes nothing else" {
+  source = """
+    title = 1
+    .memory 4
+    first: .lookup title, r7  ; The label names the data, and the mark passes over it.
+    .words 9, second
+    set r1, first
+    set r1, title
+    second:
+    .done
+    .words 5
+    halt r1
+    \t.lookup\ttitle ,r0
+    halt r2
+    """
+
+  marks: List<Mark> = [
+    Mark { position: 0, begins: :lookup("title", 7) },
+    Mark { position: 2, begins: :outside },
+    Mark { position: 3, begins: :lookup("title", 0) },
+  ]
+
+  plain = assemble(".memory 4\n.words 9, 2, 5\nset r1, 0\nset r1, 1\nhalt r1\nhalt r2")
+  expect assemble(source) == Program { ..plain, marks }
+}
+
+fn mistake_in_mark(source: Str) -> (Int, Problem)? { mistake_in(source) }
+
+test mistake_in_mark {
+  ".lookup\nhalt r0"                          => (1, :operand_count)
+  ".lookup a r1\nhalt r0"                     => (1, :operand_count)
+  ".lookup a, r1, r2\nhalt r0"                => (1, :operand_count)
+  ".done a\nhalt r0"                          => (1, :operand_count)
+  ".lookup , r1\nhalt r0"                     => (1, :bad_name)
+  ".lookup 2nd, r1\nhalt r0"                  => (1, :bad_name)
+  ".lookup r2, r1\nhalt r0"                   => (1, :bad_name)
+  ".lookup (outside), r1\nhalt r0"            => (1, :bad_name)
+  ".lookup a:b, r1\nhalt r0"                  => (1, :bad_name)
+  ".lookup a, 5\nhalt r0"                     => (1, :not_a_register)
+  ".lookup a, r16\nhalt r0"                   => (1, :not_a_register)
+  ".lookup a, r1\njump a"                     => (2, :not_a_constant)
+  ".done\n.words\nx: .done\nhalt r0"          => (3, :second_mark)
+  "halt r0\n.lookup a, r1\n.words\n; halt r0" => (2, :nothing_to_mark)
+  ".done\n.done"                              => (1, :nothing_to_mark)
+}
+
 // People keep byte programs, so these bytes must never change. Reading back what was written
 // wouldn't notice if two opcodes or two fields were swapped.
 fn bytes_of(statement: Str) -> List<u8> { copy assemble(statement).encode()[12..] }

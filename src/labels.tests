@@ -2,10 +2,11 @@
 import ./assembler { assemble }
 import ./instruction { Instruction, Word }
 import ./machine { Machine, plain_run }
+import ./mark { Mark }
 import ./program { Program }
 
 type WordCount = Int where 0 <= it <= 3
-type Body = blank | comment | definition | memory | words(WordCount) | load | set | jump
+type Body = blank | comment | definition | memory | words(WordCount) | load | set | jump | mark
 
 // Line 3's label is `at3`, and a definition there is `is3`. `pick` chooses the names that it uses.
 type Line { has_label: Bool, body: Body, pick: u8 }
@@ -16,11 +17,14 @@ type Name = label(Int) | defined(Int)
 
 const spare_words = 100
 
-// A valid source has one `.memory`, above its first word, and no label on a definition.
+// A valid source has one `.memory`, above its first word, and no label on a definition. Each mark
+// has an instruction to itself.
 fn made_valid(drawn: Lines) -> List<Line> {
-  var lines = List<Line>(), has_memory = false
+  var lines = List<Line>(), has_memory = false, is_marked = false
   for line in drawn + [Line { has_label: false, body: :memory, pick: 0 }] {
     if line.body is :memory and has_memory { continue }
+    if line.body is :mark and is_marked { continue }
+    is_marked = line.body is :mark or (is_marked and not line.is_instruction())
     if line.body is :words(1..=3) and not has_memory {
       lines.push(Line { has_label: false, body: :memory, pick: line.pick })
     }
@@ -29,6 +33,7 @@ fn made_valid(drawn: Lines) -> List<Line> {
     lines.push(Line { ..line, has_label: line.has_label and line.body is not :definition })
   }
 
+  if is_marked { lines.push(Line { has_label: false, body: :set, pick: 0 }) }
   lines
 }
 
@@ -66,6 +71,7 @@ fn source_of(lines: [Line]) -> Text {
       :load => "load r1, [r2 + {operand}]"
       :set => "set r1, {operand}"
       :jump => "jump {operand}"
+      :mark => ".lookup at{line.pick}, r1"  // A label may have the same name.
     })
 
     source.add("\n")
@@ -99,7 +105,7 @@ fn operand_value(lines: [Line], at: Int, operand: Int = 0) -> Word {
 }
 
 fn program_of(lines: [Line]) -> Program {
-  var code = List<Instruction>(), words = List<Word>(), memory_size = 0
+  var code = List<Instruction>(), words = List<Word>(), marks = List<Mark>(), memory_size = 0
   for at, line in lines {
     constant = operand_value(lines, at)
     match line.body {
@@ -109,10 +115,11 @@ fn program_of(lines: [Line]) -> Program {
       :load => code.push(Instruction { operation: :load, subject: 1, left: 2, constant })
       :set => code.push(Instruction { operation: :add, subject: 1, constant })
       :jump => code.push(Instruction { operation: :beq, constant })
+      :mark => marks.push(Mark { position: code.size, begins: :lookup("at{line.pick}", 1) })
     }
   }
 
-  Program { code, memory_size, words }
+  Program { code, memory_size, words, marks }
 }
 
 test "a label is the place of the line that it names, wherever it's used" (drawn: Lines) {

@@ -132,6 +132,25 @@ test "a refused source leaves the output as it was" with scenarios {
   })
 }
 
+test "a mark that's wrong is refused, with its line" with scenarios {
+  (text, message) = each(
+    (
+      ".memory 16\n.lookup term, r1\n; No instruction comes between the marks.\n.done\nhalt r0\n",
+      "4: the next instruction already has a mark",
+    ),
+    (".lookup term, r1\nhalt r0\n.done\n", "3: there is no instruction below this mark"),
+    (
+      ".lookup term, r1\nset r1, 1\n.lookup title\nhalt r1\n",
+      "3: this has the wrong number of operands",
+    ),
+  )
+
+  with_tool(() => {
+    write_file("index.asm", text)
+    expect run_command("assemble index.asm -o index.bin") == refusal(2, "index.asm:{message}")
+  })
+}
+
 test "a crash never leaves part of a byte program" with scenarios {
   with_tool(() => check_all_or_nothing("assemble source -o notes"))
 }

@@ -46,6 +46,15 @@ pub inline fn Machine.step(edit self, code: [Instruction]) -> Event {
   }
 }
 
+// Whether the next step will fault, and so carry out no instruction.
+pub fn Machine.will_fault(self, code: [Instruction]) -> Bool {
+  current = code.get(@position) else return true
+  match current.action(@registers[current.left], @registers[current.right]) {
+    :load(address) | :store(address) => address >= @memory.size
+    :write(_) | :branch(_) | :halt => false
+  }
+}
+
 // Returns how the program ends, and the machine as it's left, on a processor with no cache and no
 // excursions. The real processor is proved against this.
 pub fn plain_run(start: Machine, code: [Instruction], max_steps: Int) -> (Ending, Machine) {

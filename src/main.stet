@@ -68,7 +68,8 @@ fn run(file: cli.File, options: RunOptions) {
     policy: Policy { patience: options.patience, pause: options.pause },
   }
 
-  var state = Machine.new(loaded), emulated = Processor.new(settings, loaded.code.size)
+  var state = Machine.new(loaded)
+  var emulated = Processor.new(settings, loaded.code.size, loaded.marks)
   ending = emulated.run(edit state, loaded.code, options.max_steps else max_instructions)
 
   // What was counted is worth seeing even if the program didn't halt.

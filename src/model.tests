@@ -1,8 +1,9 @@
 // A slow and plain processor, for comparison. It shares only types with the real one. Unlike that,
 // it has one set of registers that it saves and restores, counts waste as lines are evicted, and
-// remembers every excursion.
+// remembers every excursion and every lookup.
 import ./instruction { Instruction, Word }
 import ./machine { Ending }
+import ./mark { Mark }
 import ./processor { Settings }
 import ./program { Program }
 
@@ -25,8 +26,14 @@ type Request { load: Int, trip: Int }
 type Held { number: Int, arrives: Int, unread: Request? = none }
 type Trip { trigger: Int, was_useful: Bool = false, is_paid_for: Bool = false }
 
+const outside = "(outside)"
+
+// One lookup, or a stretch of work outside any.
+pub data Stretch { kind: Text, key: Word = 0, instructions: Int = 0, cycles: Int = 0 }
+
 pub type Model {
   code: List<Instruction>,
+  marks: List<Mark>,
   settings: Settings,
   runs_ahead: Bool,
   registers: List<Cell>,
@@ -37,6 +44,7 @@ pub type Model {
   taken: Map<Int, Bool> = Map(),
   pub readonly memory: List<Word>,
   pub readonly tallies: List<Tally>,
+  pub readonly stretches: List<Stretch> = [Stretch { kind: outside }],
   pub readonly cycles: Int = 0,
   pub readonly guesses: Int = 0,
   pub readonly overflows: Int = 0,
@@ -45,6 +53,7 @@ pub type Model {
 pub fn Model.new(program: Program, settings: Settings, runs_ahead: Bool) -> Model {
   Model {
     code: program.code,
+    marks: program.marks,
     settings,
     runs_ahead,
     registers: List.filled(16, Cell { word: 0 }),
@@ -66,6 +75,25 @@ pub fn Model.run(edit self, max_steps: Int) -> Ending {
   }
 
   ending else :out_of_steps
+}
+
+// The kinds in the order of their first marks, after the work outside.
+pub fn Model.kinds(self) -> List<Text> {
+  var kinds: List<Text> = [outside]
+  for each_mark in @marks {
+    if each_mark.begins is :lookup(kind, _) { kinds.push_unique(kind) }
+  }
+
+  kinds
+}
+
+// What the next instruction's mark begins, if it has one.
+fn Model.marked(self) -> Stretch? {
+  found = try @marks.first_where(each_mark => each_mark.position == @position)
+  match found.begins {
+    :lookup(kind, key) => Stretch { kind, key: @registers[key].word }
+    :outside => Stretch { kind: outside }
+  }
 }
 
 // The word that's written, the address, or for a branch 1 if it's taken.
@@ -100,11 +128,17 @@ fn Model.real_step(edit self) -> Ending? {
     return :bad_address(at, value)
   }
 
+  if @marked() is some(begun) { @stretches.push(begun) }
+
   started = @cycles
   if current.operation is :load { @wait_for(Int(value) / 16) }
   @tallies[at].waited += @cycles - started
 
   @cycles += 1
+  edit stretch = @stretches[@stretches.size - 1]
+  stretch.instructions += 1
+  stretch.cycles += @cycles - started
+
   @position += 1
   match current.operation {
     :halt => return :halted(@registers[current.subject].word)

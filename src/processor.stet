@@ -3,7 +3,9 @@ import ./cache { Cache, Cycle, Latency, LineCount, Origin }
 import ./counts { Counts, max_instructions, no_count_is_above_the_events }
 import ./excursion { Excursion }
 import ./instruction { Instruction, Word }
+import ./lookups { Lookups, Time }
 import ./machine { Ending, Machine, plain_run }
+import ./mark { Mark }
 import ./scratch { Capacity }
 import ./throttle { Policy, Throttle }
 
@@ -24,6 +26,8 @@ pub type Processor {
   throttles: List<Throttle>,
   last_taken: List<Bool>,
   pub readonly counts: Counts,
+
+  pub readonly lookups: Lookups,
 }
   claim @throttles.size == @counts.loads.size == @last_taken.size
   claim @counts.is_in_range()
@@ -52,7 +56,9 @@ pub type Processor {
     }
   }
 
-pub fn Processor.new(settings: Settings, code_size: Size) -> Processor {
+pub fn Processor.new(settings: Settings, code_size: Size, marks: [Mark] = []) -> Processor {
+  require every each_mark in marks { each_mark.position < code_size }
+
   claim never panics
   claim result.is_at(0) and result.counts.instructions == 0 and not result.counts.is_clock_full()
   claim result.policy == settings.policy and result.throttles.size == code_size
@@ -66,6 +72,7 @@ pub fn Processor.new(settings: Settings, code_size: Size) -> Processor {
     throttles: List.filled(code_size, Throttle.new()),
     last_taken: List.filled(code_size, false),
     counts: Counts.new(code_size),
+    lookups: Lookups.new(marks, code_size),
   }
 }
 
@@ -147,6 +154,10 @@ pub fn Processor.run(
     invariant is_as_last_load_left(@throttles, old @throttles)
 
     position = state.position
+    if @lookups.entry_at(position) is some(entry) and not state.will_fault(code) {
+      @lookups.begin(entry.row, state.registers[entry.key], @time_at(step))
+    }
+
     match state.step(code) {
       :ran => {}
       :branched(taken) => @last_taken[position] = taken
@@ -154,20 +165,35 @@ pub fn Processor.run(
         @time_load(state, code, position, address, step)
         if @counts.is_clock_full() {
           proof limit_is_ignored(old state, code, max_steps, step + 1, step + 1)
-          @counts.instructions = step + 1
+          @stop_at(step + 1)
           return :out_of_steps
         }
       }
       :ended(ending) => {
         // A halt is carried out, but an instruction that faults isn't.
-        @counts.instructions = step + Int(ending is :halted(_))
+        @stop_at(step + Int(ending is :halted(_)))
         return ending
       }
     }
   }
 
-  @counts.instructions = max_steps
+  @stop_at(max_steps)
   :out_of_steps
+}
+
+// The time that the run has taken, if it's this many instructions in.
+fn Processor.time_at(self, step: Size) -> Time {
+  Time {
+    instructions: step,
+    cycles: step + @counts.waited,
+    baseline_cycles: step + @counts.baseline_waited,
+  }
+}
+
+// A lookup that's under way counts as far as it got.
+fn Processor.stop_at(edit self, step: Size) {
+  @counts.instructions = step
+  @lookups.end(@time_at(step))
 }
 
 inline fn Processor.time_load(

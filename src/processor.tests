@@ -1,6 +1,7 @@
 import random
 import ./assembler
 import ./counts { LoadCounts, max_waited }
+import ./lookups { Row, Slowest }
 import ./model { Model, Tally }
 import ./program { Program }
 import ./samples
@@ -128,8 +129,26 @@ fn tally_of(load: LoadCounts) -> Tally {
   }
 }
 
+fn modeled_row(kind: Str, ahead: Model, waiting: Model) -> Row {
+  own = ahead.stretches.filter(stretch => stretch.kind == kind)
+  begun = own.filter(_ => kind != "(outside)")
+  most = begun.map(stretch => stretch.cycles).max()
+  slowest = begun.first_where(stretch => stretch.cycles == most)
+  Row {
+    name: kind,
+    count: begun.size,
+    time: Time {
+      instructions: own.sum(stretch => stretch.instructions),
+      cycles: own.sum(stretch => stretch.cycles),
+      baseline_cycles: waiting.stretches.filter(one => one.kind == kind).sum(one => one.cycles),
+    },
+    slowest: slowest.map(one => Slowest { cycles: one.cycles, key: one.key }),
+  }
+}
+
 fn compare_with_model(program: Program, settings: Settings, max_steps: Size) -> Counts {
-  var state = Machine.new(program), processor = Processor.new(settings, program.code.size)
+  var state = Machine.new(program)
+  var processor = Processor.new(settings, program.code.size, program.marks)
   var ahead = Model.new(program, settings, true), waiting = Model.new(program, settings, false)
   ending = processor.run(edit state, program.code, max_steps)
   expect ending == waiting.run(max_steps) and ending == ahead.run(max_steps)
@@ -143,13 +162,16 @@ fn compare_with_model(program: Program, settings: Settings, max_steps: Size) -> 
   expect measured.loads.sum(load => load.waited) == measured.cycles() - measured.instructions
   expect measured.guessed_branches == ahead.guesses
   expect measured.scratch_overflows == ahead.overflows
+  expect processor.lookups.rows == ahead.kinds().map(kind => modeled_row(kind, ahead, waiting))
   measured
 }
 
 fn compare_sample(seed: Int, max_steps: Size = 400) -> Counts {
   var rng = random.new(seed)
   program = samples.any_program(edit rng)
-  compare_with_model(program, samples.any_settings(edit rng), max_steps)
+  settings = samples.any_settings(edit rng)
+  marks = samples.any_marks(edit rng, program.code.size)
+  compare_with_model(Program { ..program, marks }, settings, max_steps)
 }
 
 test "a random program's state and counts match the plain model's" (seed: u32) {
@@ -177,6 +199,7 @@ test "so does a long run that never settles" {
   set_time_limit(120s)
   program = assembler.assemble("""
     .memory 1024
+    .lookup first, r1
     again: mul r1, r1, 1664525
            add r1, r1, 1013904223
            shr r2, r1, 23
@@ -184,7 +207,9 @@ test "so does a long run that never settles" {
            store r1, [r2]
            blt r3, r1, again
            shr r3, r3, 23
+    .lookup second, r3
            load r4, [r3 + 512]
+    .done
            load r5, [r2 + 512]
            jump again
     """)
@@ -213,9 +238,15 @@ test "a run's counts are the same however late its clock starts" (seed: u32) {
 }
 
 // Most of these fault or leave the code, often in the middle of an excursion.
-test "any instructions at all match the plain model" (code: List<Instruction>, words: [Word; 8]) {
+test "any instructions at all match the plain model" (
+  code: List<Instruction>,
+  words: [Word; 8],
+  seed: u32,
+) {
+  var rng = random.new(seed)
   first = Instruction { operation: :load, subject: 1 }
-  program = Program { code: [first] + code, memory_size: 64, words: copy words[..] }
+  marks = samples.any_marks(edit rng, 1 + code.size)
+  program = Program { code: [first] + code, memory_size: 64, words: copy words[..], marks }
   _ = compare_with_model(program, small, 200)
 }
 
@@ -237,9 +268,11 @@ test "with an empty cache, an excursion's requests don't depend on memory" (seed
 // clock is wound forward instead, for the processor that runs ahead or for the one that only waits.
 test "a run stops when its clock is full, and doesn't overflow it" {
   loads = List.filled_by(5, i => "load r1, [{i * 16}]\nstore r1, [0]\n").join("")
-  program = assembler.assemble(".memory 99\nagain: add r2, r2, 1\n{loads}jump again")
+  program =
+    assembler.assemble(".memory 99\n.lookup pass, r2\nagain: add r2, r2, 1\n{loads}jump again")
   settings = Settings { ..small, latency: 1_000_000, cache_lines: 4, scratch_words: 0 }
-  var state = Machine.new(program), processor = Processor.new(settings, program.code.size)
+  var state = Machine.new(program)
+  var processor = Processor.new(settings, program.code.size, program.marks)
   if each(true, false) {
     processor.counts.waited = max_waited - 7_000_000
   } else {
@@ -253,4 +286,9 @@ test "a run stops when its clock is full, and doesn't overflow it" {
   expect measured.is_clock_full() and measured.instructions == 18
   expect max(measured.cycles(), measured.baseline_cycles()) == max_waited + 1_000_000 + 18
   expect state == plain_run(Machine.new(program), program.code, 18).1
+
+  // The second pass was under way, and counts as far as it got.
+  passes = processor.lookups.rows[1]
+  expect passes.count == 2
+  expect passes.time == Time { instructions: 18, cycles: 8_000_018, baseline_cycles: 8_000_018 }
 }

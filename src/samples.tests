@@ -1,6 +1,7 @@
 // Random programs that mostly keep running, miss often, and reuse a few addresses.
 import random { Rng }
 import ./instruction { Instruction, Operation, Register, Word }
+import ./mark { Mark, Work }
 import ./processor { Settings }
 import ./program { Program }
 import ./throttle { Policy }
@@ -28,6 +29,20 @@ pub fn any_program(edit rng: Rng) -> Program {
   var words = List<Word>()
   for _ in 0..memory_size { words.push(Word(rng.below(memory_size / 2))) }
   Program { code, memory_size, words }
+}
+
+// From none to every instruction is marked, with a few kinds that share their marks.
+pub fn any_marks(edit rng: Rng, code_size: Int) -> List<Mark> {
+  var marks = List<Mark>()
+  density = [0, 1, 2, 4, 10][rng.below(5)]
+  for position in 0..code_size {
+    if rng.below(10) >= density { continue }
+    kind = rng.below(4)
+    begins: Work = if kind == 0 { :outside } else { :lookup("kind{kind}", Register(rng.below(7))) }
+    marks.push(Mark { position, begins })
+  }
+
+  marks
 }
 
 fn add_piece(edit code: List<Instruction>, edit rng: Rng, size: Int) {

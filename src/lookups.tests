@@ -1,0 +1,68 @@
+import ./assembler
+import ./machine { Machine }
+import ./processor { Processor, Settings }
+import ./throttle { Policy }
+
+const small = Settings {
+  latency: 20,
+  cache_lines: 16,
+  scratch_words: 2,
+  policy: Policy { patience: 2, pause: 3 },
+}
+
+// The first row is the work outside.
+fn rows_of(source: Str, max_steps: Size = 10_000) -> List<Row> {
+  program = assembler.assemble(".memory 4096\n{source}")
+  var state = Machine.new(program)
+  var processor = Processor.new(small, program.code.size, program.marks)
+  _ = processor.run(edit state, program.code, max_steps)
+  processor.lookups.rows
+}
+
+test "kinds are in the order of their first marks, whichever runs first" {
+  rows = rows_of("""
+    jump last
+    .lookup b, r0
+    first: halt r0
+    .lookup a, r0
+    last: set r1, 1
+    .lookup b, r0
+    jump first
+    """)
+  expect rows.map(row => "{row.name} {row.count}") == ["(outside) 0", "b 2", "a 1"]
+}
+
+test "a marked load's wait belongs to what it begins, and its key is read before it" {
+  rows = rows_of("set r1, 7\n.lookup a, r1\nload r1, [r1]\n.done\nhalt r1")
+  expect rows[0].time == Time { instructions: 2, cycles: 2, baseline_cycles: 2 }
+  expect rows[1].time == Time { instructions: 1, cycles: 21, baseline_cycles: 21 }
+  expect rows[1].slowest == Slowest { cycles: 21, key: 7 }
+}
+
+test "a marked instruction begins nothing if it faults, or if the run gives up first" {
+  (last, max_steps) = each(("load r1, [4096]", 9), ("store r1, [4096]", 9), ("halt r1", 1))
+  rows = rows_of(".lookup a, r0\nset r1, 1\n.lookup b, r0\n{last}", max_steps)
+  expect rows[1].slowest == Slowest { cycles: 1, key: 0 } and rows[2] == Row { name: "b" }
+}
+
+test "a marked halt, or a jump out of the code, is a lookup of one cycle" {
+  rows = rows_of(".lookup a, r0\n{each("halt r0", "jump 99")}")
+  expect rows[1].count == 1 and rows[1].slowest == Slowest { cycles: 1, key: 0 }
+}
+
+test "the earliest of the slowest lookups is kept" {
+  // Keys 0 and 1 take two cycles, and keys 2 and 3 take three.
+  rows = rows_of(
+    """
+      set r2, 2
+      again: .lookup a, r1
+      blt r1, r2, quick
+      set r3, 0
+      quick: add r1, r1, 1
+      .done
+      jump again
+      """,
+    15,
+  )
+  expect rows[1].count == 4 and rows[1].slowest == Slowest { cycles: 3, key: 2 }
+}

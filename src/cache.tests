@@ -1,4 +1,4 @@
-const origin = Origin { load: 7, trigger: 3, excursion: 1 }
+const origin = Origin { load: 7, trigger: 3, excursion: 1, row: 2, is_across: true }
 
 // Reads a word in each of these lines, a hundred cycles apart, and returns the ones that missed.
 fn misses(line_count: LineCount, numbers: List<Word>) -> List<Word> {

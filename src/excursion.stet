@@ -6,7 +6,11 @@ import ./instruction { Instruction, Register, Word, register_count }
 import ./machine { Event, Machine }
 import ./scratch { Capacity, Scratch, Value }
 
-pub type Excursion { registers: [Value; register_count], position: Size, stores: Scratch }
+pub type Excursion {
+  registers: [Value; register_count],
+  pub readonly position: Size,
+  stores: Scratch,
+}
 
 // What one provisional instruction came to.
 pub type Finding =

@@ -15,7 +15,15 @@ pub data Row {
   count: Int = 0,  // Lookups begun.
   time: Time = Time {},
   slowest: Slowest? = none,
+
+  // These are about the loads that an excursion met while it was in this row.
+  requested: Int = 0,
+  useful: Int = 0,
+  across: Int = 0,  // The useful requests that were made after meeting any mark.
+  impossible: Int = 0,
 }
+
+pub fn Row.wasted(self) -> Int { @requested - @useful }
 
 // Where a mark leads.
 pub data Entry { row: Size, key: Register }
@@ -78,4 +86,12 @@ pub fn Lookups.end(edit self, now: Time) {
 
   @current = outside
   @began = now
+}
+
+pub fn Lookups.count_request(edit self, row: Size) { @rows[row].requested += 1 }
+pub fn Lookups.count_impossible(edit self, row: Size) { @rows[row].impossible += 1 }
+
+pub fn Lookups.count_useful(edit self, row: Size, is_across: Bool) {
+  @rows[row].useful += 1
+  @rows[row].across += Int(is_across)
 }

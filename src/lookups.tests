@@ -66,3 +66,51 @@ test "the earliest of the slowest lookups is kept" {
   )
   expect rows[1].count == 4 and rows[1].slowest == Slowest { cycles: 3, key: 2 }
 }
+
+// Each row's useful, across, wasted and impossible requests.
+fn requests_of(source: Str, max_steps: Size = 10_000) -> List<(Int, Int, Int, Int)> {
+  rows_of(source, max_steps).map(row => (row.useful, row.across, row.wasted(), row.impossible))
+}
+
+test "a request is across just if the excursion had met a mark, even the requesting load's" {
+  requests = requests_of("""
+    .lookup a, r0
+    load r1, [0]
+    load r2, [100]
+    .lookup b, r0
+    load r3, [200]
+    load r4, [r1]
+    .done
+    set r5, 300
+    load r5, [r5]
+    halt r0
+    """)
+  expect requests == [(1, 1, 0, 0), (1, 0, 0, 0), (1, 1, 0, 1)]
+}
+
+test "the stalled load's own mark counts once the excursion comes round to it" {
+  requests = requests_of("""
+    set r9, 32
+    again: .lookup a, r1
+    load r2, [r1]
+    load r3, [r1 + 100]
+    add r1, r1, 16
+    blt r1, r9, again
+    halt r0
+    """)
+  expect requests == [(0, 0, 0, 0), (3, 2, 0, 0)]
+}
+
+test "a useful request stays in the row that made it, whichever lookup reads its line" {
+  rows = rows_of("""
+    load r1, [0]
+    beq r1, r0, real  ; This is guessed wrongly.
+    .lookup guessed, r0
+    load r2, [100]
+    real: .lookup taken, r0
+    load r2, [101]
+    halt r0
+    """)
+  expect rows[1] == Row { name: "guessed", requested: 1, useful: 1, across: 1 }
+  expect rows[2].count == 1 and rows[2].requested == 0
+}

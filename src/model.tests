@@ -22,9 +22,12 @@ pub data Tally {
 // If `missing` names a load, the word is meaningless.
 type Cell { word: Word, missing: Int? = none }
 
-type Request { load: Int, trip: Int }
+type Request { load: Int, trip: Int, kind: Text, marks_met: Int }
 type Held { number: Int, arrives: Int, unread: Request? = none }
 type Trip { trigger: Int, was_useful: Bool = false, is_paid_for: Bool = false }
+
+// What became of an early request.
+pub type Fate = useful_within | useful_across | wasted | impossible
 
 const outside = "(outside)"
 
@@ -42,6 +45,8 @@ pub type Model {
   trips: List<Trip> = [],
   pauses: Map<Int, Int> = Map(),
   taken: Map<Int, Bool> = Map(),
+  met: List<Text> = [],  // The kinds of the marks that the latest excursion has met.
+  pub readonly fates: Map<(Text, Fate), Int> = Map(),  // How many there were for each kind.
   pub readonly memory: List<Word>,
   pub readonly tallies: List<Tally>,
   pub readonly stretches: List<Stretch> = [Stretch { kind: outside }],
@@ -70,8 +75,8 @@ pub fn Model.run(edit self, max_steps: Int) -> Ending {
     if ending is none { ending = @real_step() }
   }
 
-  for held in @lines {
-    if held.unread is some(request) { @tallies[request.load].wasted += 1 }
+  for held in copy @lines {
+    if held.unread is some(request) { @waste(request) }
   }
 
   ending else :out_of_steps
@@ -165,6 +170,9 @@ fn Model.wait_for(edit self, number: Int) {
   held = @lines.remove(@lines.find_where(line => line.number == number) else panic("evicted"))
   if held.unread is some(request) {
     @tallies[request.load].useful += 1
+    @fates.increment(
+      (request.kind, if request.marks_met > 0 { :useful_across } else { :useful_within })
+    )
     @trips[request.trip].was_useful = true
   }
 
@@ -172,11 +180,16 @@ fn Model.wait_for(edit self, number: Int) {
   @lines.push(Held { ..held, unread: none })
 }
 
+fn Model.waste(edit self, request: Request) {
+  @tallies[request.load].wasted += 1
+  @fates.increment((request.kind, :wasted))
+}
+
 fn Model.fetch(edit self, held: Held, awaited: Int) {
   rows = @settings.cache_lines / 4
   rivals = @lines.filter(line => line.number % rows == held.number % rows)
   if rivals.size == 4 and rivals.first_where(line => line.number != awaited) is some(victim) {
-    if victim.unread is some(request) { @tallies[request.load].wasted += 1 }
+    if victim.unread is some(request) { @waste(request) }
     @lines.retain(line => line.number != victim.number)
   }
 
@@ -204,6 +217,7 @@ fn Model.run_ahead(edit self, awaited: Int) {
   saved = (copy @registers, @position)
   @tallies[@position].excursions += 1
   @trips.push(Trip { trigger: @position })
+  @met.clear()
   @registers[@code[@position].subject].missing = @position
   @position += 1
 
@@ -214,10 +228,14 @@ fn Model.run_ahead(edit self, awaited: Int) {
   (@registers, @position) = saved
 }
 
+fn Model.provisional_kind(self) -> Text { @met.last() else @stretches[@stretches.size - 1].kind }
+
 // Returns false if the excursion can't go on.
 fn Model.provisional_step(edit self, edit stores: Map<Word, Cell>, awaited: Int) -> Bool {
   at = @position
   current = @code.get(at) else return false
+  if @marked() is some(passed) { @met.push(passed.kind) }
+
   value = @evaluate(current)
   missing = @registers[current.left].missing else @registers[current.right].missing
   if current.operation is :load | :store and missing is none and value >= @memory.size {
@@ -231,6 +249,7 @@ fn Model.provisional_step(edit self, edit stores: Map<Word, Cell>, awaited: Int)
       if missing is not none {
         @tallies[at].impossible += 1
         @tallies[at].needs = missing
+        @fates.increment((@provisional_kind(), :impossible))
       }
 
       found = if missing is none {
@@ -265,7 +284,13 @@ fn Model.provisional_read(edit self, at: Int, address: Word, awaited: Int) -> Ce
     return if held.arrives <= @cycles { Cell { word: @memory[address] } } else { none }
   }
 
-  unread = Request { load: at, trip: @trips.size - 1 }
+  unread = Request {
+    load: at,
+    trip: @trips.size - 1,
+    kind: @provisional_kind(),
+    marks_met: @met.size,
+  }
+
   @fetch(Held { number, arrives: @cycles + @settings.latency, unread }, awaited)
   none
 }

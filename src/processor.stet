@@ -247,6 +247,7 @@ inline fn Processor.time_load(
   @counts.loads[position].waited += access.wait
   if access.origin is some(origin) {
     @counts.loads[origin.load].useful += 1
+    @lookups.count_useful(origin.row, origin.is_across)
     @throttles[origin.trigger].credit(origin.excursion)
   }
 
@@ -318,6 +319,8 @@ fn Processor.run_ahead(
       }
   }
 
+  // The slow load's own mark has already begun the real lookup, so the excursion hasn't met it.
+  var row = @lookups.current, is_across = false
   @excursion.begin(state, trigger, code[trigger].subject)
   for now in missed + 1..arrives {
     invariant @counts.events() + (arrives - now) <= @counts.waited
@@ -329,17 +332,24 @@ fn Processor.run_ahead(
       }
     }
 
+    if @lookups.entry_at(@excursion.position) is some(entry) {
+      row = entry.row
+      is_across = true
+    }
+
     proof no_count_is_above_the_events(@counts)
     match @excursion.step(code, @last_taken, state.memory, @cache, now) {
       :nothing => {}
       :request(load, address) => {
-        origin = Origin { load, trigger, excursion: @throttles[trigger].excursions }
+        origin = Origin { load, trigger, excursion: @throttles[trigger].excursions, row, is_across }
         @cache.request_early(address, now, origin)
         @counts.loads[load].requested += 1
+        @lookups.count_request(row)
       }
       :impossible(load, needs) => {
         @counts.loads[load].impossible += 1
         @counts.loads[load].needs = needs
+        @lookups.count_impossible(row)
       }
       :guessed => @counts.guessed_branches += 1
       :scratch_full => {

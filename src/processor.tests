@@ -2,7 +2,7 @@ import random
 import ./assembler
 import ./counts { LoadCounts, max_waited }
 import ./lookups { Row, Slowest }
-import ./model { Model, Tally }
+import ./model { Fate, Model, Tally }
 import ./program { Program }
 import ./samples
 
@@ -129,6 +129,10 @@ fn tally_of(load: LoadCounts) -> Tally {
   }
 }
 
+fn count_fates(ahead: Model, kind: Str, fates: [Fate]) -> Int {
+  fates.sum(fate => ahead.fates.get(("{kind}", fate)) else 0)
+}
+
 fn modeled_row(kind: Str, ahead: Model, waiting: Model) -> Row {
   own = ahead.stretches.filter(stretch => stretch.kind == kind)
   begun = own.filter(_ => kind != "(outside)")
@@ -143,6 +147,10 @@ fn modeled_row(kind: Str, ahead: Model, waiting: Model) -> Row {
       baseline_cycles: waiting.stretches.filter(one => one.kind == kind).sum(one => one.cycles),
     },
     slowest: slowest.map(one => Slowest { cycles: one.cycles, key: one.key }),
+    requested: count_fates(ahead, kind, [:useful_within, :useful_across, :wasted]),
+    useful: count_fates(ahead, kind, [:useful_within, :useful_across]),
+    across: count_fates(ahead, kind, [:useful_across]),
+    impossible: count_fates(ahead, kind, [:impossible]),
   }
 }
 
@@ -224,8 +232,9 @@ test "a run's counts are the same however late its clock starts" (seed: u32) {
   program = samples.any_program(edit rng)
   settings = samples.any_settings(edit rng)
   start = each(1 << 31, 1 << 32, 1 << 53, 1 << 62) - rng.below(400)
+  marks = samples.any_marks(edit rng, program.code.size)
 
-  var early = Processor.new(settings, program.code.size), late = copy early
+  var early = Processor.new(settings, program.code.size, marks), late = copy early
   var state = Machine.new(program), late_state = Machine.new(program)
   late.counts.waited = start
   late.counts.baseline_waited = start
@@ -235,6 +244,12 @@ test "a run's counts are the same however late its clock starts" (seed: u32) {
     waited: start + early.counts.waited,
     baseline_waited: start + early.counts.baseline_waited,
   }
+
+  // A run starts outside, so that row has the time before the start.
+  var rows = copy early.lookups.rows
+  rows[0].time.cycles += start
+  rows[0].time.baseline_cycles += start
+  expect late.lookups.rows == rows
 }
 
 // Most of these fault or leave the code, often in the middle of an excursion.

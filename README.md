@@ -49,6 +49,30 @@ The table has a row for each load, and `at` is its position in the code, countin
 | impossible | Times that an excursion met this load and didn't know its address |
 | needs | The load whose value that address lacked, the last time |
 
+A program with any mark gets one more table. It has a row for each kind of lookup, in the order of
+their first marks in the source, and then one for the work outside any lookup.
+
+| Column | Meaning |
+|-|-|
+| count | Lookups begun |
+| instructions, cycles | Real instructions, and their cycles when running ahead |
+| only waiting | The same instructions' cycles when only waiting |
+| speed | Only waiting divided by cycles |
+| slowest, key | The most cycles that one lookup took when running ahead, and its key. The earliest wins a tie |
+| useful, wasted, impossible | The early requests for loads that an excursion met while it was in this row |
+| across | Those useful ones that an excursion made after meeting any mark, even one on the requesting load |
+
+A `-` is the speed of a row with no cycles, the slowest and key where no lookup began, or the count
+outside.
+
+A run starts outside. Each time that a marked instruction really runs, any lookup under way ends, and
+that instruction, with its wait, belongs to what the mark begins. An instruction that faults begins
+nothing. A lookup that's under way when the run stops counts as far as it got.
+
+An excursion starts in its load's row and follows the marks that it meets, but begins and ends no real
+lookup. It only meets the stalled load's own mark if it comes round to it again. So a row whose useful
+requests are mostly `across` gains from the work before it, and one with few overlaps its own delays.
+
 ## Options of `run`
 | Option | Default | Meaning |
 |-|-|-|

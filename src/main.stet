@@ -74,7 +74,7 @@ fn run(file: cli.File, options: RunOptions) {
 
   // What was counted is worth seeing even if the program didn't halt.
   answer = if ending is :halted(word) { "{word}" } else { "none" }
-  print("Answer: {answer}\n\n{report.render(loaded.code, emulated.counts)}")
+  print("Answer: {answer}\n\n{report.render(loaded.code, emulated.counts, emulated.lookups)}")
   if stop_reason(ending, emulated.counts) is some(reason) { fail Failure.program_stopped(reason) }
 }
 

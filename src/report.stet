@@ -2,6 +2,7 @@
 import unicode
 import ./counts { Counts, LoadCounts }
 import ./instruction { Instruction }
+import ./lookups { Lookups, Row, outside }
 
 table Column | align: unicode.Align {
   at         | :right
@@ -17,12 +18,29 @@ table Column | align: unicode.Align {
   needs      | :left
 }
 
-pub fn render(code: [Instruction], measured: Counts) -> Text {
+table LookupColumn | heading: Str {
+  lookup           | "lookup"
+  count            | "count"
+  instructions     | "instructions"
+  cycles           | "cycles"
+  only_waiting     | "only waiting"
+  speed            | "speed"
+  slowest          | "slowest"
+  key              | "key"
+  useful           | "useful"
+  across           | "across"
+  wasted           | "wasted"
+  impossible       | "impossible"
+}
+
+pub fn render(code: [Instruction], measured: Counts, by_kind: Lookups) -> Text {
   proved require measured.loads.size == code.size and measured.is_in_range()
 
   claim never panics
 
-  [timing(measured), totals(measured), load_table(code, measured)].join("\n")
+  var text = [timing(measured), totals(measured), load_table(code, measured)].join("\n")
+  if by_kind.has_marks() { text.add("\n{lookup_table(by_kind.rows)}") }
+  text
 }
 
 fn timing(measured: Counts) -> Text {
@@ -32,12 +50,15 @@ fn timing(measured: Counts) -> Text {
     ("Cycles, only waiting", measured.baseline_cycles()),
   ])
 
-  if measured.cycles() > 0 {
-    speedup = F64(measured.baseline_cycles()) / F64(measured.cycles())
-    text.add("Running ahead is {speedup.to_fixed(2)} times as fast.\n")
+  if speed(measured.cycles(), measured.baseline_cycles()) is some(times) {
+    text.add("Running ahead is {times} times as fast.\n")
   }
 
   text
+}
+
+fn speed(cycles: Int, baseline_cycles: Int) -> Text? {
+  if cycles > 0 { (F64(baseline_cycles) / F64(cycles)).to_fixed(2) } else { none }
 }
 
 fn totals(measured: Counts) -> Text {
@@ -101,6 +122,33 @@ fn load_operands(load: Instruction) -> Text {
     [load.left, load.right].filter(register => register != 0).map(register => "r{register}")
   if load.constant != 0 or terms.is_empty() { terms.push("{i32.wrap(load.constant)}") }
   "r{load.subject}, [{terms.join(" + ")}]"
+}
+
+fn lookup_table(rows: [Row]) -> Text {
+  var lines: List<List<Text>> = [LookupColumn.all.map(column => "{column.heading}")]
+  for row in rows[outside + 1..] { lines.push(lookup_line(row, is_outside: false)) }
+  lines.push(lookup_line(rows[outside], is_outside: true))
+
+  aligns: List<unicode.Align> =
+    LookupColumn.all.map(column => if column is :lookup { :left } else { :right })
+  unicode.format_table(lines, aligns)
+}
+
+fn lookup_line(row: Row, is_outside: Bool) -> List<Text> {
+  LookupColumn.all.map(column => match column {
+    :lookup => row.name
+    :count => if is_outside { "-" } else { row.count.with_commas() }
+    :instructions => row.time.instructions.with_commas()
+    :cycles => row.time.cycles.with_commas()
+    :only_waiting => row.time.baseline_cycles.with_commas()
+    :speed => speed(row.time.cycles, row.time.baseline_cycles) else "-"
+    :slowest => row.slowest.map(slowest => slowest.cycles.with_commas()) else "-"
+    :key => row.slowest.map(slowest => "{slowest.key}") else "-"
+    :useful => row.useful.with_commas()
+    :across => row.across.with_commas()
+    :wasted => row.wasted().with_commas()
+    :impossible => row.impossible.with_commas()
+  })
 }
 
 // Adding up some of each load's events can't overflow along the way.

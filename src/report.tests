@@ -1,4 +1,5 @@
 import ./assembler
+import ./lookups { Slowest, Time }
 
 test "a load is shown as it would be written" {
   operands = each("r1, [0]", "r2, [r3]", "r2, [r3 + -1]", "r15, [r3 + r4 + 64]")
@@ -41,7 +42,7 @@ test "each count is in its own column, and in its own total" {
     loads: [first, LoadCounts {}, last],
   }
 
-  expect render(code, measured) == """
+  expect render(code, measured, Lookups.new([], code.size)) == """
     Instructions           10,000
     Cycles, running ahead  12,000
     Cycles, only waiting   15,000
@@ -58,6 +59,26 @@ test "each count is in its own column, and in its own total" {
     at  load       runs  misses  waited  excursions  paused  useful  wasted  impossible  needs
      0  r1, [5]   9,000      30   1,700          10      20      40      50          60  load 2
      2  r2, [r1]    800       3     300           1       2       4       5           6  itself
+
+    """
+}
+
+test "a kind's counts have commas, but its speed and its key don't" {
+  title = Row {
+    name: "title",
+    count: 1001,
+    time: Time { instructions: 2002, cycles: 3000, baseline_cycles: 4_000_000 },
+    slowest: Slowest { cycles: 1005, key: 0xffff_ffff },
+    requested: 16_000,
+    useful: 7000,
+    across: 6000,
+    impossible: 8000,
+  }
+
+  expect lookup_table([Row { name: "(outside)" }, title]) == """
+    lookup     count  instructions  cycles  only waiting    speed  slowest         key  useful  across  wasted  impossible
+    title      1,001         2,002   3,000     4,000,000  1333.33    1,005  4294967295   7,000   6,000   9,000       8,000
+    (outside)      -             0       0             0        -        -           -       0       0       0           0
 
     """
 }

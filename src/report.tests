@@ -1,5 +1,10 @@
+import random
 import ./assembler
 import ./lookups { Slowest, Time }
+import ./machine { Ending, Machine }
+import ./processor { Processor, Settings }
+import ./program { Program }
+import ./samples
 
 test "a load is shown as it would be written" {
   operands = each("r1, [0]", "r2, [r3]", "r2, [r3 + -1]", "r15, [r3 + r4 + 64]")
@@ -81,4 +86,69 @@ test "a kind's counts have commas, but its speed and its key don't" {
     (outside)      -             0       0             0        -        -           -       0       0       0           0
 
     """
+}
+
+// The rest of these tests read only what's printed, for random programs that were saved as bytes.
+fn outcome(original: Program, settings: Settings, max_steps: Size) -> (Ending, Text) {
+  loaded = Program.decode(original.encode())
+  var state = Machine.new(loaded)
+  var emulated = Processor.new(settings, loaded.code.size, loaded.marks)
+  ending = emulated.run(edit state, loaded.code, max_steps)
+  (ending, render(loaded.code, emulated.counts, emulated.lookups))
+}
+
+test "marks only add a table to the report" (seed: u32) {
+  var rng = random.new(seed)
+  plain = samples.any_program(edit rng)
+  settings = samples.any_settings(edit rng)
+  marks = samples.any_marks(edit rng, plain.code.size)
+  max_steps = rng.below(600)
+
+  (ending, printed) = outcome(Program { ..plain, marks }, settings, max_steps)
+  (above, added) = printed.cut_text("\nlookup ")
+  expect outcome(plain, settings, max_steps) == (ending, "{above}")
+  expect (added is none) == marks.is_empty()
+}
+
+fn cells_of(line: Str) -> List<Text> {
+  line.split_text("  ").map(part => "{part.trim()}").filter(part => not part.is_empty())
+}
+
+fn number_in(text: Str) -> Int {
+  text.replace(",", "").to_int() else panic("not a number: {text}")
+}
+
+fn figure(printed: Str, label: Str) -> Int {
+  line = printed.lines().first_where(one => one.starts_with(label)) else panic("no {label}")
+  number_in(cells_of(line)[1])
+}
+
+fn column_total(printed_table: Str, heading: Str) -> Int {
+  rows = printed_table.lines().map(cells_of)
+  column = rows[0].find(heading) else panic("no {heading}")
+  rows[1..].sum(row => number_in(row[column]))
+}
+
+test "the tables' columns add up to the report's totals" (seed: u32) {
+  var rng = random.new(seed)
+  plain = samples.any_program(edit rng)
+  marks = samples.any_marks(edit rng, plain.code.size)
+  settings = samples.any_settings(edit rng)
+  (_, printed) = outcome(Program { ..plain, marks }, settings, rng.below(600))
+  sections = printed.split_text("\n\n").list()
+
+  expect column_total(sections[2], "waited")
+    == figure(printed, "Cycles, running ahead") - figure(printed, "Instructions")
+  if marks.is_empty() { return }
+
+  for (heading, label) in [
+    ("instructions", "Instructions"),
+    ("cycles", "Cycles, running ahead"),
+    ("only waiting", "Cycles, only waiting"),
+    ("useful", "Useful early requests"),
+    ("wasted", "Wasted early requests"),
+    ("impossible", "Impossible early requests"),
+  ] {
+    expect column_total(sections[3], heading) == figure(printed, label)
+  }
 }

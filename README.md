@@ -35,6 +35,7 @@ at  load              runs  misses  waited  excursions  paused  useful  wasted  
 | postings.asm | A posting list | 6.78x | The addresses don't depend on each other |
 | chain.asm | The same sum, from a linked list | 1.00x | The load needs itself, so every request is impossible |
 | bisect.asm | Binary search | 1.13x | Each step is a guess, so most requests are wasted |
+| catalog.asm | Three kinds, with marks | 2.15x | See [Each kind of lookup](#each-kind-of-lookup) |
 
 ## Reading the report
 The table has a row for each load, and `at` is its position in the code, counting from 0.
@@ -49,8 +50,9 @@ The table has a row for each load, and `at` is its position in the code, countin
 | impossible | Times that an excursion met this load and didn't know its address |
 | needs | The load whose value that address lacked, the last time |
 
-A program with any mark gets one more table. It has a row for each kind of lookup, in the order of
-their first marks in the source, and then one for the work outside any lookup.
+### Each kind of lookup
+A program with any [mark](#writing-programs) gets one more table. It has a row for each kind of
+lookup, in the order of their first marks in the source, and then one for the work outside any.
 
 | Column | Meaning |
 |-|-|
@@ -72,6 +74,28 @@ nothing. A lookup that's under way when the run stops counts as far as it got.
 An excursion starts in its load's row and follows the marks that it meets, but begins and ends no real
 lookup. It only meets the stalled load's own mark if it comes round to it again. So a row whose useful
 requests are mostly `across` gains from the work before it, and one with few overlaps its own delays.
+
+examples/catalog.asm builds an index, and then answers 500 queries. Each finds a term by binary search,
+adds up the lengths of that term's books, and reads one count of loans. Its report ends:
+
+```
+lookup     count  instructions   cycles  only waiting   speed  slowest    key  useful  across  wasted  impossible
+term         500        28,010   33,110       141,210    4.26      453    207   1,084   1,069     171           0
+books        500        21,000  118,801       466,200    3.92      242   1634   3,481      22      37       4,238
+loans        500           500      500        50,500  101.00        1  31522     500     500       0         528
+(outside)      -       285,627  285,627       285,627    1.00        -      -       0       0       0           0
+```
+
+- **(outside)** is nearly all building the index. It never waits, and takes most of the cycles. That's
+  why the whole run is only 2.15 times as fast, though every kind of lookup gains more.
+- **term** gains from the work before it, as 1,069 of its 1,084 useful requests are across. The next
+  search runs ahead while the last query's books are awaited. Its own guesses help little. It also has
+  the slowest lookup of all, 453 cycles for the term 207.
+- **books** overlaps its own delays, as only 22 of its 3,481 are across. It still takes the most cycles
+  of the three, since it waits once for its list and then once for all the lengths. The table of loads
+  shows that, with 47,801 cycles waited at load 27 and 50,000 at load 28.
+- **loans** is one load, with nothing of its own to overlap. All 500 were requested during `books`, so
+  each takes one cycle.
 
 ## Options of `run`
 | Option | Default | Meaning |

@@ -8,6 +8,7 @@ import ./counts { max_waited }
 const postings: [u8] = embed "../examples/postings.asm"
 const chain: [u8] = embed "../examples/chain.asm"
 const bisect: [u8] = embed "../examples/bisect.asm"
+const catalog: [u8] = embed "../examples/catalog.asm"
 
 // `load r1, [0]` and `halt r1`, with 42 in the only word of memory.
 const answer: List<u8> = concat([
@@ -200,6 +201,17 @@ test "a binary search wastes most of its requests" with scenarios {
     expect line_of(printed, "Answer:") == "65535492"
     expect line_of(printed, "Useful early requests") == "3,568"
     expect line_of(printed, "Wasted early requests") == "46,254"
+  })
+}
+
+test "a catalog's lookups gain in different ways" with scenarios {
+  with_tool(() => {
+    printed = report_for(catalog)
+    expect line_of(printed, "Running ahead is") == "2.15 times as fast."
+    expect line_of(printed, "term") == "500 28,010 33,110 141,210 4.26 453 207 1,084 1,069 171 0"
+    expect line_of(printed, "books") == "500 21,000 118,801 466,200 3.92 242 1634 3,481 22 37 4,238"
+    expect line_of(printed, "loans") == "500 500 500 50,500 101.00 1 31522 500 500 0 528"
+    expect line_of(printed, "(outside)") == "- 285,627 285,627 285,627 1.00 - - 0 0 0 0"
   })
 }
 

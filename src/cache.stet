@@ -20,8 +20,9 @@ type Way = Int where 0 <= it < ways
 
 // Where an early request came from: the load that was met provisionally, the slow load that started
 // the excursion, and which of that one's excursions it was. It's for a row of the table of lookups,
-// and is across if the excursion had met a mark.
-pub data Origin { load: Size, trigger: Size, excursion: Int, row: Size, is_across: Bool }
+// and is across if the excursion had met a mark. Every line has room for one, so it's kept small. A
+// byte program counts its instructions in 32 bits, so its positions and its rows fit in that.
+pub data Origin { load: u32, trigger: u32, excursion: Int, row: u32, is_across: Bool }
 
 // A line has an origin from its early request until a real load first reads it.
 type Line { arrives: Cycle = 0, last_used: Cycle = -1, origin: Origin? = none }

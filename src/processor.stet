@@ -27,7 +27,7 @@ pub type Processor {
   last_taken: List<Bool>,
   pub readonly counts: Counts,
 
-  pub readonly lookups: Lookups,
+  pub readonly lookups: Lookups,  // It's only told of early requests if the program has marks.
 }
   claim @throttles.size == @counts.loads.size == @last_taken.size
   claim @counts.is_in_range()
@@ -82,6 +82,21 @@ pub fn Processor.run(
   code: [Instruction],
   max_steps: Size,
 ) -> Ending {
+  // Each call is compiled for its own literal, so a program with no marks pays nothing for them.
+  if @lookups.has_marks() {
+    @run_steps(edit state, code, max_steps, has_marks: true)
+  } else {
+    @run_steps(edit state, code, max_steps, has_marks: false)
+  }
+}
+
+inline fn Processor.run_steps(
+  edit self,
+  edit state: Machine,
+  code: [Instruction],
+  max_steps: Size,
+  has_marks: Bool,
+) -> Ending {
   require @counts.instructions == 0  // The clock starts at zero, so a Processor is for one run.
   require code.size == @throttles.size
   require not @counts.is_clock_full()
@@ -130,13 +145,13 @@ pub fn Processor.run(
   // Each real load is timed once, and nothing else changes a throttle or runs ahead.
   claim Processor.time_load.calls.size
     == Machine.step.calls.count(call => call.result is some(:loaded(_)))
-  claim before Processor.time_load(processor, _, _, position, _, _) {
+  claim before Processor.time_load(processor, _, _, position, _, _, _) {
     last Machine.step(real) returned :loaded(_)
       and position + 1 == real.position
       and processor.policy == old @policy
   }
 
-  claim before Processor.time_load(processor, _, _, _, _, _) {
+  claim before Processor.time_load(processor, _, _, _, _, _, _) {
     is_as_last_load_left(processor.throttles, old @throttles)
   }
 
@@ -154,15 +169,12 @@ pub fn Processor.run(
     invariant is_as_last_load_left(@throttles, old @throttles)
 
     position = state.position
-    if @lookups.entry_at(position) is some(entry) and not state.will_fault(code) {
-      @lookups.begin(entry.row, state.registers[entry.key], @time_at(step))
-    }
-
+    if has_marks { @follow_mark(state, code, step) }
     match state.step(code) {
       :ran => {}
       :branched(taken) => @last_taken[position] = taken
       :loaded(address) => {
-        @time_load(state, code, position, address, step)
+        @time_load(state, code, position, address, step, has_marks)
         if @counts.is_clock_full() {
           proof limit_is_ignored(old state, code, max_steps, step + 1, step + 1)
           @stop_at(step + 1)
@@ -179,6 +191,12 @@ pub fn Processor.run(
 
   @stop_at(max_steps)
   :out_of_steps
+}
+
+inline fn Processor.follow_mark(edit self, state: Machine, code: [Instruction], step: Size) {
+  if @lookups.entry_at(state.position) is some(entry) and not state.will_fault(code) {
+    @lookups.begin(entry.row, state.registers[entry.key], @time_at(step))
+  }
 }
 
 // The time that the run has taken, if it's this many instructions in.
@@ -203,6 +221,7 @@ inline fn Processor.time_load(
   position: Size,
   address: Word,
   step: Int,
+  has_marks: Bool,
 ) {
   proved require position < code.size == @throttles.size and 0 <= step < max_instructions
   proved require @is_at(step) and not @counts.is_clock_full()
@@ -247,7 +266,7 @@ inline fn Processor.time_load(
   @counts.loads[position].waited += access.wait
   if access.origin is some(origin) {
     @counts.loads[origin.load].useful += 1
-    @lookups.count_useful(origin.row, origin.is_across)
+    if has_marks { @lookups.count_useful(origin.row, origin.is_across) }
     @throttles[origin.trigger].credit(origin.excursion)
   }
 
@@ -256,7 +275,7 @@ inline fn Processor.time_load(
   @counts.loads[position].misses += 1
   if @throttles[position].admit(@policy) {
     @counts.loads[position].excursions += 1
-    @run_ahead(state, code, position, now, now + access.wait)
+    @run_ahead(state, code, position, now, now + access.wait, has_marks)
   } else {
     @counts.loads[position].paused += 1
   }
@@ -264,13 +283,14 @@ inline fn Processor.time_load(
 
 // The slow load has the cycle in which it missed and the one in which its word arrives. Each cycle
 // between them runs one provisional instruction.
-fn Processor.run_ahead(
+inline fn Processor.run_ahead(
   edit self,
   state: Machine,
   code: [Instruction],
   trigger: Size,
   missed: Cycle,
   arrives: Cycle,
+  has_marks: Bool,
 ) {
   proved require trigger < code.size == @throttles.size
   proved require 0 <= missed < arrives <= missed + @cache.latency
@@ -332,7 +352,7 @@ fn Processor.run_ahead(
       }
     }
 
-    if @lookups.entry_at(@excursion.position) is some(entry) {
+    if has_marks and @lookups.entry_at(@excursion.position) is some(entry) {
       row = entry.row
       is_across = true
     }
@@ -341,15 +361,22 @@ fn Processor.run_ahead(
     match @excursion.step(code, @last_taken, state.memory, @cache, now) {
       :nothing => {}
       :request(load, address) => {
-        origin = Origin { load, trigger, excursion: @throttles[trigger].excursions, row, is_across }
+        origin = Origin {
+          load: u32(load),
+          trigger: u32(trigger),
+          excursion: @throttles[trigger].excursions,
+          row: u32(row),
+          is_across,
+        }
+
         @cache.request_early(address, now, origin)
         @counts.loads[load].requested += 1
-        @lookups.count_request(row)
+        if has_marks { @lookups.count_request(row) }
       }
       :impossible(load, needs) => {
         @counts.loads[load].impossible += 1
         @counts.loads[load].needs = needs
-        @lookups.count_impossible(row)
+        if has_marks { @lookups.count_impossible(row) }
       }
       :guessed => @counts.guessed_branches += 1
       :scratch_full => {

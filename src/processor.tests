@@ -170,7 +170,10 @@ fn compare_with_model(program: Program, settings: Settings, max_steps: Size) -> 
   expect measured.loads.sum(load => load.waited) == measured.cycles() - measured.instructions
   expect measured.guessed_branches == ahead.guesses
   expect measured.scratch_overflows == ahead.overflows
-  expect processor.lookups.rows == ahead.kinds().map(kind => modeled_row(kind, ahead, waiting))
+  if not program.marks.is_empty() {
+    expect processor.lookups.rows == ahead.kinds().map(kind => modeled_row(kind, ahead, waiting))
+  }
+
   measured
 }
 

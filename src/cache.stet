@@ -42,6 +42,7 @@ pub data Access { wait: Int, is_miss: Bool, origin: Origin? = none }
 pub fn Cache.new(line_count: LineCount, latency: Latency) -> Cache {
   claim every address: Word { result.arrival(address) is none }
   claim every load: Size { result.unread(load) == 0 }
+  claim every row: Size { result.unread_for_row(row) == 0 }
 
   Cache { rows: List.filled(line_count / ways, Row {}), latency }
 }
@@ -66,6 +67,11 @@ pub inline fn Cache.read(edit self, address: Word, now: Cycle) -> Access {
     @unread(load) + Int(result.origin?.load == load) <= (old self).unread(load)
   }
 
+  claim every its_row: Size {
+    @unread_for_row(its_row) + Int(result.origin?.row == its_row)
+      <= (old self).unread_for_row(its_row)
+  }
+
   number = address / words_per_line
   edit row = @rows[@row_index(number)]
   way = row.find(number) else {
@@ -87,6 +93,10 @@ pub inline fn Cache.request_early(edit self, address: Word, now: Cycle, origin: 
   claim @has_fetched(old self, address, now) and @has_set_origin(old self, address, origin)
   claim every load: Size {
     @unread(load) <= (old self).unread(load) + Int(origin.load == load)
+  }
+
+  claim every row: Size {
+    @unread_for_row(row) <= (old self).unread_for_row(row) + Int(origin.row == row)
   }
 
   number = address / words_per_line
@@ -116,6 +126,15 @@ pub spec fn Cache.unread(self, load: Int) -> Int {
   claim result >= 0
 
   @rows.sum(row => row.lines.count(line => line.origin?.load == load))
+}
+
+// The same, for a row of the table of lookups.
+pub spec fn Cache.unread_for_row(self, its_row: Int) -> Int {
+  opaque
+
+  claim result >= 0
+
+  @rows.sum(row => row.lines.count(line => line.origin?.row == its_row))
 }
 
 // Whether every line was asked for by this time.

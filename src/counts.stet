@@ -63,6 +63,7 @@ pub spec fn LoadCounts.adds_up(self) -> Bool {
     and 0 <= @impossible
     and 0 <= @excursions
     and 0 <= @paused
+    and 0 <= @waited
     and @misses == @excursions + @paused
 }
 
@@ -76,6 +77,9 @@ pub spec fn Counts.is_in_range(self) -> Bool {
     and @events() <= @waited
     and every load in @loads { load.adds_up() }
 }
+
+// Each cycle of waiting is counted for one load.
+pub spec fn Counts.has_shared_out_waits(self) -> Bool { @loads.sum(load => load.waited) == @waited }
 
 pub proof fn no_count_is_above_the_events(counts: Counts) {
   require counts.is_in_range()

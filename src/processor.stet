@@ -30,7 +30,8 @@ pub type Processor {
   pub readonly lookups: Lookups,  // It's only told of early requests if the program has marks.
 }
   claim @throttles.size == @counts.loads.size == @last_taken.size
-  claim @counts.is_in_range()
+  claim @throttles.size <= u32.max_value() and @lookups.rows.size <= 1 + u32.max_value()
+  claim @counts.is_in_range() and @counts.has_shared_out_waits()
 
   // Each miss is counted once, as an excursion that its load's throttle allowed or as paused.
   claim every position, load in @counts.loads {
@@ -47,19 +48,28 @@ pub type Processor {
     0 <= load.useful <= load.requested and load.wasted() >= @cache.unread(position)
   }
 
+  // Each early request is in exactly one row of the table of lookups, and is useful at most once.
+  claim if @lookups.has_marks() { @lookups.has_shared_out_requests(@counts.loads) }
+  claim if @lookups.has_marks() {
+    every at, row in @lookups.rows { row.requested - row.useful >= @cache.unread_for_row(at) }
+  }
+
   // An unread line's origin is a load, and an excursion that has really started.
   claim every address: Word {
     if @cache.origin(address) is some(origin) {
       origin.load < @throttles.size
         and origin.trigger < @throttles.size
+        and origin.row < @lookups.rows.size
         and origin.excursion <= @throttles[origin.trigger].excursions
     }
   }
 
 pub fn Processor.new(settings: Settings, code_size: Size, marks: [Mark] = []) -> Processor {
+  require code_size <= u32.max_value() and marks.size <= u32.max_value()
   require every each_mark in marks { each_mark.position < code_size }
 
   claim never panics
+  claim result.lookups_are_at(0)
   claim result.is_at(0) and result.counts.instructions == 0 and not result.counts.is_clock_full()
   claim result.policy == settings.policy and result.throttles.size == code_size
   claim every throttle in result.throttles { throttle.is_fresh() }
@@ -82,6 +92,33 @@ pub fn Processor.run(
   code: [Instruction],
   max_steps: Size,
 ) -> Ending {
+  require @counts.instructions == 0  // The clock starts at zero, so a Processor is for one run.
+  require code.size == @throttles.size
+  require not @counts.is_clock_full()
+  proved require @is_at(0) and @lookups_are_at(0)
+
+  // No code, however wild, makes an index miss or a count overflow.
+  claim never panics
+
+  // Running ahead never changes the answer, the registers or memory. A run that fills the clock
+  // stops there, just as if that had been its limit of steps.
+  claim (result, state) == plain_run(
+    old state,
+    code,
+    if @counts.is_clock_full() { @counts.instructions } else { max_steps },
+  )
+
+  // However long the program runs, neither its excursions nor their counts need more memory.
+  claim never allocates
+
+  // However the run stops, each real instruction and each cycle is in exactly one row.
+  claim @has_shared_out_time()
+
+  // Nothing else touches the processor, so the claims on run_steps are about the whole run.
+  claim Processor.run_steps.calls.size == 1
+  claim before Processor.run_steps(processor, _, _, _, _) { processor == old self }
+  claim last Processor.run_steps(processor) returned _ and processor == self
+
   // Each call is compiled for its own literal, so a program with no marks pays nothing for them.
   if @lookups.has_marks() {
     @run_steps(edit state, code, max_steps, has_marks: true)
@@ -97,24 +134,17 @@ inline fn Processor.run_steps(
   max_steps: Size,
   has_marks: Bool,
 ) -> Ending {
-  require @counts.instructions == 0  // The clock starts at zero, so a Processor is for one run.
-  require code.size == @throttles.size
-  require not @counts.is_clock_full()
-  proved require @is_at(0)
+  proved require @counts.instructions == 0 and not @counts.is_clock_full()
+  proved require code.size == @throttles.size
+  proved require @is_at(0) and @lookups_are_at(0) and has_marks == @lookups.has_marks()
 
-  // No code, however wild, makes an index miss or a count overflow.
   claim never panics
-
-  // Running ahead never changes the answer, the registers or memory. A run that fills the clock
-  // stops there, just as if that had been its limit of steps.
+  claim @has_shared_out_time()
   claim (result, state) == plain_run(
     old state,
     code,
     if @counts.is_clock_full() { @counts.instructions } else { max_steps },
   )
-
-  // However long the program runs, neither its excursions nor their counts need more memory.
-  claim never allocates
 
   // The only addresses that reach a cache are a real load's, and the one that an excursion's step
   // has just asked for.
@@ -164,6 +194,8 @@ inline fn Processor.run_steps(
 
   for step in 0..max_steps {
     invariant state == plain_run.given(old state, code, max_steps).after(step).state
+    invariant @lookups_are_at(step) and has_marks == @lookups.has_marks()
+    invariant if has_marks { @lookups.has_shared_out_requests(@counts.loads) }
     invariant @is_at(step) and not @counts.is_clock_full()
     invariant has_counted(@counts, old @counts)
     invariant is_as_last_load_left(@throttles, old @throttles)
@@ -177,6 +209,8 @@ inline fn Processor.run_steps(
         @time_load(state, code, position, address, step, has_marks)
         if @counts.is_clock_full() {
           proof limit_is_ignored(old state, code, max_steps, step + 1, step + 1)
+          prove state == plain_run.given(old state, code, step + 1).after(step + 1).state
+          prove plain_run(old state, code, step + 1) == (:out_of_steps, state)
           @stop_at(step + 1)
           return :out_of_steps
         }
@@ -194,6 +228,8 @@ inline fn Processor.run_steps(
 }
 
 inline fn Processor.follow_mark(edit self, state: Machine, code: [Instruction], step: Size) {
+  proved require @lookups_are_at(step)
+
   if @lookups.entry_at(state.position) is some(entry) and not state.will_fault(code) {
     @lookups.begin(entry.row, state.registers[entry.key], @time_at(step))
   }
@@ -210,6 +246,11 @@ fn Processor.time_at(self, step: Size) -> Time {
 
 // A lookup that's under way counts as far as it got.
 fn Processor.stop_at(edit self, step: Size) {
+  proved require @lookups_are_at(step)
+
+  claim never panics
+  claim @has_shared_out_time()
+
   @counts.instructions = step
   @lookups.end(@time_at(step))
 }
@@ -224,10 +265,13 @@ inline fn Processor.time_load(
   has_marks: Bool,
 ) {
   proved require position < code.size == @throttles.size and 0 <= step < max_instructions
-  proved require @is_at(step) and not @counts.is_clock_full()
+  proved require @is_at(step) and not @counts.is_clock_full() and has_marks == @lookups.has_marks()
 
   claim never panics
-  claim @is_at(step + 1)
+  claim @is_at(step + 1) and @counts.is_in_range()
+  claim @lookups.is_in_same_work(old @lookups)
+  claim @counts.waited >= old @counts.waited
+    and @counts.baseline_waited >= old @counts.baseline_waited
   claim has_counted(@counts, old @counts)
 
   spec is_miss = (old @cache).arrival(address) is none
@@ -241,6 +285,11 @@ inline fn Processor.time_load(
   claim every at, earlier in (old @counts).loads {
     @counts.loads[at].runs == earlier.runs + Int(at == position)
       and @counts.loads[at].misses == earlier.misses + Int(is_miss and at == position)
+  }
+
+  // So is its wait.
+  claim every at, earlier in (old @counts).loads {
+    if at != position { @counts.loads[at].waited == earlier.waited }
   }
 
   // A throttle is told of each of its own load's misses, and of each first read of a line that one
@@ -257,6 +306,8 @@ inline fn Processor.time_load(
   }
 
   proof no_count_is_above_the_events(@counts)
+  prove @throttles[position].excursions <= @counts.waited
+  prove @counts.loads[position].waited <= @counts.waited
   @counts.baseline_waited += @baseline_cache.read(address, step + @counts.baseline_waited).wait
 
   now = step + @counts.waited
@@ -283,7 +334,7 @@ inline fn Processor.time_load(
 
 // The slow load has the cycle in which it missed and the one in which its word arrives. Each cycle
 // between them runs one provisional instruction.
-inline fn Processor.run_ahead(
+fn Processor.run_ahead(
   edit self,
   state: Machine,
   code: [Instruction],
@@ -292,14 +343,15 @@ inline fn Processor.run_ahead(
   arrives: Cycle,
   has_marks: Bool,
 ) {
-  proved require trigger < code.size == @throttles.size
+  proved require trigger < code.size == @throttles.size and has_marks == @lookups.has_marks()
   proved require 0 <= missed < arrives <= missed + @cache.latency
   proved require arrives <= max_instructions + @counts.waited and @cache.is_asked_by(arrives)
   proved require @counts.events() + (arrives - missed - 1) <= @counts.waited
 
   claim never panics
-  claim @cache.is_asked_by(arrives)
+  claim @cache.is_asked_by(arrives) and @counts.is_in_range()
   claim every position, load in @counts.loads { load.runs == (old @counts).loads[position].runs }
+  claim @lookups.is_in_same_work(old @lookups)
   claim @throttles == old @throttles and Excursion.begin.calls.size == 1
   claim has_counted(@counts, old @counts)
 
@@ -346,6 +398,14 @@ inline fn Processor.run_ahead(
     invariant @counts.events() + (arrives - now) <= @counts.waited
     invariant has_counted(@counts, old @counts)
     invariant @cache.is_asked_by(arrives)
+    invariant row < @lookups.rows.size and @lookups.is_in_same_work(old @lookups)
+    invariant if has_marks { @lookups.has_shared_out_requests(@counts.loads) }
+    invariant if has_marks {
+      every at, tally in @lookups.rows {
+        tally.requested - tally.useful >= @cache.unread_for_row(at)
+      }
+    }
+
     invariant every address: Word {
       if @cache.has_arrived(address, arrives - 1) {
         @cache.arrival(address) == (old @cache).arrival(address)
@@ -358,6 +418,7 @@ inline fn Processor.run_ahead(
     }
 
     proof no_count_is_above_the_events(@counts)
+    proof no_row_is_above_the_events(@lookups, @counts, row)
     match @excursion.step(code, @last_taken, state.memory, @cache, now) {
       :nothing => {}
       :request(load, address) => {
@@ -395,6 +456,18 @@ spec fn Processor.is_at(self, step: Int) -> Bool {
     and every load in @counts.loads { load.runs <= step }
 }
 
+// Whether the work that's under way could end this many instructions into the run.
+spec fn Processor.lookups_are_at(self, step: Int) -> Bool {
+  @lookups.can_end_by(step, step + @counts.waited, step + @counts.baseline_waited)
+}
+
+spec fn Processor.has_shared_out_time(self) -> Bool {
+  rows = @lookups.rows
+  rows.sum(row => row.time.instructions) == @counts.instructions
+    and rows.sum(row => row.time.cycles) == @counts.instructions + @counts.waited
+    and rows.sum(row => row.time.baseline_cycles) == @counts.instructions + @counts.baseline_waited
+}
+
 // Whether each load's counts have grown by just what the steps and the reads so far have returned.
 spec fn has_counted(counts: Counts, earlier: Counts) -> Bool {
   steps = Excursion.step.calls
@@ -419,6 +492,16 @@ spec fn is_as_last_load_left(throttles: [Throttle], at_first: [Throttle]) -> Boo
   } else {
     throttles == at_first
   }
+}
+
+proof fn no_row_is_above_the_events(by_kind: Lookups, counts: Counts, at: Size) {
+  require at < by_kind.rows.size and counts.is_in_range()
+  claim if by_kind.has_shared_out_requests(counts.loads) {
+    by_kind.rows[at].requested <= counts.events() and by_kind.rows[at].impossible <= counts.events()
+  }
+
+  sum_le(counts.loads, load => load.requested, load => load.events())
+  sum_le(counts.loads, load => load.impossible, load => load.events())
 }
 
 // A plain run's first steps are the same, whatever its limit is.

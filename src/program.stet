@@ -58,6 +58,13 @@ pub fn Program.encode(self) -> List<u8> {
 
 pub fn Program.decode(bytes: [u8]) -> Program {
   claim never panics
+  claim if succeeds {
+    result.code.size <= u32.max_value() and result.marks.size <= u32.max_value()
+  }
+
+  claim if succeeds {
+    every each_mark in result.marks { each_mark.position < result.code.size }
+  }
 
   has_marks = bytes.starts_with(marked_magic)
   if not has_marks and not bytes.starts_with(plain_magic) { fail Damage.not_a_program }
@@ -89,6 +96,11 @@ pub fn Program.decode(bytes: [u8]) -> Program {
 }
 
 fn decode_marks(edit tail: cursor.Cursor, code_size: Int) -> List<Mark> {
+  claim if succeeds { result.size <= u32.max_value() }
+  claim if succeeds {
+    every each_mark in result { each_mark.position < code_size }
+  }
+
   count = tail.le32()
   if count == 0 { fail Damage.bad_mark(0) }
 

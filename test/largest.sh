@@ -1,6 +1,7 @@
 #!/bin/sh
 # Runs the built program, $PROGRAM, with the largest memory, cache, latency and scratch store, with
-# a million instructions of code, and with a memory that's full of labeled data.
+# a million instructions of code, with a million kinds of lookup, and with a memory that's full of
+# labeled data.
 set -eu
 
 cat > sweep.asm <<'END'
@@ -34,6 +35,14 @@ awk 'BEGIN {
 "$PROGRAM" run long.bin > out
 grep -qx 'Useful early requests  *990,000' out
 [ "$(grep -c ' r1, \[' out)" = 1000000 ]
+
+# Each of the same loads is a kind of its own, and one load in a hundred misses.
+mv out unmarked
+awk '/^at/ { print ".lookup kind" NR ", r0" } { print }' long.asm > marked.asm
+"$PROGRAM" assemble marked.asm -o marked.bin
+"$PROGRAM" run marked.bin > out
+head -n "$(wc -l < unmarked)" out | cmp - unmarked
+[ "$(awk '/^kind/ { count += $2; across += $10 } END { print count, across }' out)" = '1000000 990000' ]
 
 # Each of a million labeled lines points to the next, and the last label is just past memory.
 awk -v lines=$lines 'BEGIN {

@@ -23,6 +23,14 @@ printf 'RUNA\2\0\0\0\1\0\0\0''\1\1\0\0\0\0\0\0''\0\1\0\0\0\0\0\0''\52\0\0\0' > a
 expect_exit 0 run answer.bin
 expect_text out 'Answer: 42'
 
+# An index can be appended to a program that has marks.
+printf '.memory 2\n.words 1\nload r1, [0]\n.lookup title, r1\nload r1, [r1]\nhalt r1\n' > marked.asm
+expect_exit 0 assemble marked.asm -o marked.bin
+printf '\52\0\0\0' | cat marked.bin - > indexed.bin
+expect_exit 0 run indexed.bin
+expect_text out 'Answer: 42'
+expect_text out 'title  '
+
 expect_exit 2 run missing
 expect_text err 'no such file or folder'
 

@@ -202,6 +202,17 @@ Two mistakes get no warning:
 - The processor obeys that throughout a run. A miss in a pause runs nothing ahead, every other miss
   starts one excursion, and each is counted for its load as one or the other.
 
+**Waits and kinds of lookup**
+- The loads' waits add up to the cycles running ahead, less the instructions. Each wait is counted for
+  the load that waited, and for no other.
+- However a run stops, the rows of the table of lookups add up to its instructions, its cycles and its
+  cycles when only waiting. With any mark, they also add up to its useful, wasted and impossible
+  requests. Which row gets each is only tested.
+- No count in a row is negative. A row has no more lookups than instructions, and no more `across`
+  than `useful`.
+- Marks never change the answer or fault, the registers or memory, since what's proved of the answer
+  holds with any marks. That they change no cycle and no other count is only tested.
+
 **The scratch store**
 - A provisional store to a known address goes into the scratch store, or else ends the excursion.
 - The scratch store returns the last value put at each address, never holds more than it has room
@@ -220,7 +231,10 @@ Two mistakes get no warning:
 - **Timing:** the cycles, which line is evicted, which way a branch is guessed, and where an excursion
   ends. These and all the report's counts are compared with a slow, plain model of the processor, on
   random programs and on long runs. They're also checked to be the same however late the clock starts.
-- **Labels:** what each stands for is compared with a plain model too, on generated sources, and
-  others are run to check that a load from a label gives its first word.
+- **Marks:** each row's counts, its slowest lookup and its key are compared with that model too. Random
+  programs are run with and without marks, to check that they end the same way and that the report
+  only gains a table. The printed columns are added up and compared with the printed totals.
+- **Labels:** what each stands for, and which instruction each mark is on, is compared with a plain
+  model too, on generated sources. Others are run to check that a load from a label gives its first word.
 - **The rest** of the assembler has example tests, which include the exact bytes of every operation.
   Its indexes and counters are checked as it runs.

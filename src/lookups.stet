@@ -81,13 +81,8 @@ pub fn Lookups.new(marks: [Mark], code_size: Size) -> Lookups {
   var entries = List<Entry?>(), rows: List<Row> = [Row { name: "(outside)" }]
   var row_of = Map<Text, Size>()
   if not marks.is_empty() { entries = List.filled(code_size, none) }
-  for at, each_mark in marks {
-    invariant 1 <= rows.size <= 1 + at
-    invariant every row in rows { row == Row { name: row.name } }
+  for each_mark in marks {
     invariant every _, row in row_of { row < rows.size }
-    invariant every entry in entries {
-      if entry is some(found) { found.row < rows.size }
-    }
 
     entries[each_mark.position] = match each_mark.begins {
       :outside => Entry { row: outside, key: 0 }

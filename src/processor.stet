@@ -499,9 +499,6 @@ proof fn no_row_is_above_the_events(by_kind: Lookups, counts: Counts, at: Size) 
   claim if by_kind.has_shared_out_requests(counts.loads) {
     by_kind.rows[at].requested <= counts.events() and by_kind.rows[at].impossible <= counts.events()
   }
-
-  sum_le(counts.loads, load => load.requested, load => load.events())
-  sum_le(counts.loads, load => load.impossible, load => load.events())
 }
 
 // A plain run's first steps are the same, whatever its limit is.

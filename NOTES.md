@@ -1,11 +1,17 @@
 # Notes
 
 ## Open questions about the spec
-None.
+1. **May an address that comes from a guessed word be requested?** The ticket for `--guess-words` says
+   that an excursion works with a guess as it would with the word, and doesn't mention addresses.
+   SPEC.md and rule 2 say that an address from an unknown value is never requested, and a guessed word
+   is still not known. So the rule is kept, and such an address is unknown, as it is without the option.
+   A load from it is impossible, even if the line is in the cache, and a store to it is skipped. So
+   guessing doesn't help a linked list, or a list that's found by adding up the lengths before it.
 
 ## Rules that must always hold
 1. Running ahead never changes my program's answer, its registers or its memory.
-2. An address that was computed from an unknown value is never requested.
+2. An address that was computed from an unknown value is never requested. A guessed word is still
+   an unknown value.
 3. Every early request is counted once, as useful or as wasted, and an impossible one as neither.
 4. A load whose recent excursions found nothing useful starts none for the set number of misses,
    and then gets another chance.
@@ -20,6 +26,9 @@ None.
 10. Marks only watch: the exit code and everything above the table of lookups are the same without
     them.
 11. The `waited` column adds up to the cycles running ahead, less the instructions.
+12. A guess, right or wrong, never changes my program's answer, its instructions or its cycles when
+    only waiting.
+13. Without `--guess-words`, no word is guessed, so the option changes no report that doesn't ask for it.
 
 ## Other rules that a user would notice
 - Every instruction takes one cycle, and a load first waits for its line. Restoring the registers is
@@ -30,15 +39,21 @@ None.
   useful, and it isn't a miss, so it starts no excursion.
 - The least recently used line is evicted, but never the one being waited for. Only a request or a
   real load counts as a use.
-- A branch on an unknown value is guessed to go as it last really did. One that has never really run
-  is guessed not taken.
+- A branch on an unknown value goes as the guessed words say, if each operand is known or has a guess.
+  Otherwise it's guessed to go as it last really did, or not taken if it has never really run.
+- A load's guess is the word that it got the last time that it really finished, whether that was a hit,
+  a miss or a miss in a pause. What it gets in an excursion is never remembered.
+- An impossible load gets no word, so it takes its own guess. So does a load that finds an unknown value
+  with no guess in the scratch store. One that finds a guess there takes that, and not its own.
 - The scratch store holds an excursion's provisional stores.
 - A provisional store to an unknown address is skipped, so a later provisional load may read the old
   word and waste a request.
 - An excursion ends early at a halt, at a fault, or at a store that the scratch store has no room
   for. A provisional fault is neither reported nor counted.
-- A calculation with an unknown operand is unknown, even `band r1, r2, 0`.
-- When an address lacks two loads, `needs` names the one that its first unknown register lacks.
+- A calculation with an unknown operand is unknown, even `band r1, r2, 0`. It has a guess just if each
+  operand is known or has one.
+- When an address lacks two loads, `needs` names the one that its first unknown register lacks,
+  whether or not that has a guess.
 - A pause counts that load's own misses, and not those of other loads.
 - An excursion counts as fruitless until a real load reads a line that it requested. If that happens
   during a pause, the pause goes on. After a pause, the load has its full patience again.

@@ -2,7 +2,7 @@
 // and can only read the machine, so the real registers are the saved ones, and dropping the copy
 // restores them.
 import ./cache { Cache, Cycle }
-import ./instruction { Instruction, Register, Word, register_count }
+import ./instruction { Action, Instruction, Register, Word, register_count }
 import ./machine { Event, Machine }
 import ./scratch { Capacity, Scratch, Value }
 
@@ -30,42 +30,43 @@ pub fn Excursion.new(scratch_capacity: Capacity) -> Excursion {
 }
 
 // Starts from the slow load at `load`, and forgets any earlier excursion. The emulator has already
-// put the load's word in `missing`, but the processor doesn't have it yet.
-pub fn Excursion.begin(edit self, state: Machine, load: Size, missing: Register) {
+// put the load's word in `missing`, but the processor doesn't have it yet, only any `guess`.
+pub fn Excursion.begin(edit self, state: Machine, load: Size, missing: Register, guess: Word?) {
   proved require load < Size.largest()
 
   claim never panics
   claim every register in 0..register_count {
     @registers[register]
-      == if register == missing { :unknown(load) } else { :known(state.registers[register]) }
+      == if register == missing { :unknown(load, guess) } else { :known(state.registers[register]) }
   }
 
   claim @position == load + 1
   claim every address: Word { @stores.get(address) is none }
 
   for register, word in state.registers { @registers[register] = :known(word) }
-  @registers[missing] = :unknown(load)
+  @registers[missing] = :unknown(load, guess)
   @position = load + 1
   @stores.clear()
 }
 
-// `last_taken` says which way each branch last really went.
+// `last_taken` says which way each branch last really went, and `guesses` has each load's guess.
 pub inline fn Excursion.step(
   edit self,
   code: [Instruction],
   last_taken: [Bool],
+  guesses: [Word?],
   memory: [Word],
   lines: Cache,
   now: Cycle,
 ) -> Finding {
-  proved require last_taken.size == code.size
+  proved require last_taken.size == guesses.size == code.size
 
   claim never panics
 
   // A load is impossible just if a register in its address is unknown. Otherwise it's requested
   // just if its address is in memory, and neither the scratch store nor the cache has it.
   claim match (old self).next_address(code) {
-    some(:unknown(needs)) => result == :impossible(old @position, needs)
+    some(:unknown(needs, _)) => result == :impossible(old @position, needs)
     some(:known(address)) => if address < memory.size
         and (old @stores).get(address) is none
         and lines.arrival(address) is none {
@@ -81,18 +82,21 @@ pub inline fn Excursion.step(
     (@registers[next.subject] is :known(_)) == (old self).knows_operands(next)
   }
 
-  // A load takes what was stored at its address, or else memory's word if that has arrived.
+  // A load takes what was stored at its address, or else memory's word if that has arrived. If that
+  // gives it neither a word nor a guess, it takes its own guess.
   claim if code.get(old @position) is some(next) and result is not :program_end {
+    guess = guesses[old @position]
     match (old self).next_address(code) {
       some(:known(address)) => @registers[next.subject] == match (old @stores).get(address) {
+        some(:unknown(needs, none)) => :unknown(needs, guess)
         some(stored) => stored
         none => if lines.has_arrived(address, now) {
           :known(memory[address])
         } else {
-          :unknown(old @position)
+          :unknown(old @position, guess)
         }
       }
-      some(:unknown(_)) => @registers[next.subject] is :unknown(_)
+      some(:unknown(_, _)) => @registers[next.subject] == :unknown(old @position, guess)
       none => true
     }
   }
@@ -118,19 +122,19 @@ pub inline fn Excursion.step(
   @position += 1
   left = match @registers[current.left] {
     :known(word) => word
-    :unknown(needs) => return @step_blind(current, position, needs, last_taken)
+    :unknown(needs, _) => return @step_blind(current, position, needs, last_taken, guesses)
   }
 
   right = match @registers[current.right] {
     :known(word) => word
-    :unknown(needs) => return @step_blind(current, position, needs, last_taken)
+    :unknown(needs, _) => return @step_blind(current, position, needs, last_taken, guesses)
   }
 
   match current.action(left, right) {
     :write(word) => @registers[current.subject] = :known(word)
     :load(address) => {
       if address >= memory.size { return :program_end }
-      return @load(current.subject, position, address, memory, lines.arrival(address), now)
+      return @load(current.subject, position, address, memory, guesses, lines.arrival(address), now)
     }
     :store(address) => {
       if address >= memory.size { return :program_end }
@@ -150,23 +154,37 @@ inline fn Excursion.step_blind(
   position: Size,
   needs: Size,
   last_taken: [Bool],
+  guesses: [Word?],
 ) -> Finding {
   match current.operation.kind {
     :calculate => {
-      @registers[current.subject] = :unknown(needs)
+      guess: Word? = if @guessed_action(current) is some(:write(word)) { word } else { none }
+      @registers[current.subject] = :unknown(needs, guess)
       :nothing
     }
     :load => {
-      @registers[current.subject] = :unknown(position)
+      @registers[current.subject] = :unknown(position, guesses[position])
       :impossible(position, needs)
     }
     :store => :nothing
     :branch => {
-      if last_taken[position] { @position = current.constant }
+      taken = match @guessed_action(current) {
+        some(:branch(by_guess)) => by_guess
+        else => last_taken[position]
+      }
+
+      if taken { @position = current.constant }
       :guessed
     }
     :halt => :program_end
   }
+}
+
+// Returns none if an operand is neither known nor guessed.
+inline fn Excursion.guessed_action(self, current: Instruction) -> Action? {
+  left = try @registers[current.left].word_or_guess()
+  right = try @registers[current.right].word_or_guess()
+  current.action(left, right)
 }
 
 inline fn Excursion.load(
@@ -175,18 +193,28 @@ inline fn Excursion.load(
   position: Size,
   address: Word,
   memory: [Word],
+  guesses: [Word?],
   arrival: Cycle?,
   now: Cycle,
 ) -> Finding {
   require address < memory.size
 
   if @stores.get(address) is some(stored) {
-    @registers[subject] = stored
+    @registers[subject] = match stored {
+      :unknown(needs, none) => :unknown(needs, guesses[position])
+      else => stored
+    }
+
     return :nothing
   }
 
   is_here = arrival is some(cycle) and cycle <= now
-  @registers[subject] = if is_here { :known(memory[address]) } else { :unknown(position) }
+  @registers[subject] = if is_here {
+    :known(memory[address])
+  } else {
+    :unknown(position, guesses[position])
+  }
+
   if arrival is none { :request(position, address) } else { :nothing }
 }
 
@@ -196,7 +224,7 @@ spec fn Excursion.next_address(self, code: [Instruction]) -> Value? {
   if next.operation is not :load { return none }
   match (@registers[next.left], @registers[next.right]) {
     (:known(left), :known(right)) => :known(left +% right +% next.constant)
-    (:unknown(needs), _) | (_, :unknown(needs)) => :unknown(needs)
+    (:unknown(needs, _), _) | (_, :unknown(needs, _)) => :unknown(needs, none)
   }
 }
 
@@ -225,6 +253,7 @@ pub fn begin_ignores_the_missing_word(
   state: Machine,
   load: Size,
   missing: Register,
+  guess: Word?,
   other_word: Word,
 ) -> Bool {
   proved require load < Size.largest()
@@ -232,8 +261,8 @@ pub fn begin_ignores_the_missing_word(
 
   var first = ahead, second = ahead, changed = state
   changed.registers[missing] = other_word
-  first.begin(state, load, missing)
-  second.begin(changed, load, missing)
+  first.begin(state, load, missing, guess)
+  second.begin(changed, load, missing, guess)
   first == second
 }
 
@@ -241,12 +270,13 @@ pub fn step_ignores_words_that_have_not_arrived(
   ahead: Excursion,
   code: [Instruction],
   last_taken: [Bool],
+  guesses: [Word?],
   memory: [Word],
   other_memory: [Word],
   lines: Cache,
   now: Cycle,
 ) -> Bool {
-  proved require last_taken.size == code.size and memory.size == other_memory.size
+  proved require last_taken.size == guesses.size == code.size and memory.size == other_memory.size
   proved require every address: Word {
     if address < memory.size and lines.has_arrived(address, now) {
       memory[address] == other_memory[address]
@@ -256,13 +286,15 @@ pub fn step_ignores_words_that_have_not_arrived(
   claim result
 
   var first = ahead, second = ahead
-  finding = first.step(code, last_taken, memory, lines, now)
-  other_finding = second.step(code, last_taken, other_memory, lines, now)
+  finding = first.step(code, last_taken, guesses, memory, lines, now)
+  other_finding = second.step(code, last_taken, guesses, other_memory, lines, now)
   finding == other_finding and first == second
 }
 
-// Whether `real` has this value's word. It may have any word at all for an unknown one.
-spec fn allows(value: Value, real: Word) -> Bool { value is :unknown(_) or value == :known(real) }
+// Whether `real` has this value's word. It may have any word for an unknown one, guessed or not.
+spec fn allows(value: Value, real: Word) -> Bool {
+  value is :unknown(_, _) or value == :known(real)
+}
 
 spec fn Excursion.registers_fit(self, real: Machine) -> Bool {
   every register in 0..register_count { allows(@registers[register], real.registers[register]) }
@@ -285,11 +317,12 @@ pub fn known_values_are_true(
   edit real: Machine,
   code: [Instruction],
   last_taken: [Bool],
+  guesses: [Word?],
   memory: [Word],
   lines: Cache,
   now: Cycle,
 ) -> (Finding, Event) {
-  proved require last_taken.size == code.size and ahead.position == real.position
+  proved require last_taken.size == guesses.size == code.size and ahead.position == real.position
   proved require ahead.registers_fit(real) and ahead.memory_fits(memory, real)
 
   claim if result.0 is :request(_, address) { result.1 == :loaded(address) }
@@ -301,5 +334,5 @@ pub fn known_values_are_true(
         or (next.operation is :store and not (old ahead).knows_operands(next)))
   }
 
-  (ahead.step(code, last_taken, memory, lines, now), real.step(code))
+  (ahead.step(code, last_taken, guesses, memory, lines, now), real.step(code))
 }

@@ -25,11 +25,12 @@ pub type Processor {
   // These have an entry for each position in the code.
   throttles: List<Throttle>,
   last_taken: List<Bool>,
+  guesses: List<Word?>,
   pub readonly counts: Counts,
 
   pub readonly lookups: Lookups,  // It's only told of early requests if the program has marks.
 }
-  claim @throttles.size == @counts.loads.size == @last_taken.size
+  claim @throttles.size == @counts.loads.size == @last_taken.size == @guesses.size
   claim @throttles.size <= u32.max_value() and @lookups.rows.size <= 1 + u32.max_value()
   claim @counts.is_in_range() and @counts.has_shared_out_waits()
 
@@ -81,6 +82,7 @@ pub fn Processor.new(settings: Settings, code_size: Size, marks: [Mark] = []) ->
     policy: settings.policy,
     throttles: List.filled(code_size, Throttle.new()),
     last_taken: List.filled(code_size, false),
+    guesses: List.filled(code_size, none),
     counts: Counts.new(code_size),
     lookups: Lookups.new(marks, code_size),
   }
@@ -157,7 +159,7 @@ inline fn Processor.run_steps(
   }
 
   // An excursion starts from the real machine just after a load, with its register unknown.
-  claim before Excursion.begin(_, from, load, missing) {
+  claim before Excursion.begin(_, from, load, missing, _) {
     last Machine.step(real) returned :loaded(_)
       and from == real
       and load + 1 == real.position
@@ -166,7 +168,7 @@ inline fn Processor.run_steps(
   }
 
   // None of its steps is told that the word that's being waited for has arrived.
-  claim before Excursion.step(_, _, _, memory, lines, now) {
+  claim before Excursion.step(_, _, _, _, memory, lines, now) {
     last Machine.step(real) returned :loaded(address)
       and memory == real.memory
       and not lines.has_arrived(address, now)
@@ -365,7 +367,7 @@ fn Processor.run_ahead(
   }
 
   // Each step goes on from where the last one left off.
-  claim before Excursion.step(ahead, _, _, _, _, _) {
+  claim before Excursion.step(ahead, _, _, _, _, _, _) {
     if Excursion.step called {
       last Excursion.step(left) returned _ and ahead == left
     } else {
@@ -374,14 +376,14 @@ fn Processor.run_ahead(
   }
 
   // No step follows a store that wasn't kept, a halt or a fault, as it could read a stale word.
-  claim before Excursion.step(_, _, _, _, _, _) {
+  claim before Excursion.step(_, _, _, _, _, _, _) {
     if Excursion.step called {
       last Excursion.step returned finding and finding is not (:scratch_full | :program_end)
     }
   }
 
   // A step only sees what's there during the wait. Nothing that it requests arrives in time.
-  claim before Excursion.step(_, its_code, last_taken, memory, lines, now) {
+  claim before Excursion.step(_, its_code, last_taken, _, memory, lines, now) {
     its_code == code
       and last_taken == old @last_taken
       and memory == state.memory
@@ -393,7 +395,7 @@ fn Processor.run_ahead(
 
   // The slow load's own mark has already begun the real lookup, so the excursion hasn't met it.
   var row = @lookups.current, is_across = false
-  @excursion.begin(state, trigger, code[trigger].subject)
+  @excursion.begin(state, trigger, code[trigger].subject, @guesses[trigger])
   for now in missed + 1..arrives {
     invariant @counts.events() + (arrives - now) <= @counts.waited
     invariant has_counted(@counts, old @counts)
@@ -419,7 +421,7 @@ fn Processor.run_ahead(
 
     proof no_count_is_above_the_events(@counts)
     proof no_row_is_above_the_events(@lookups, @counts, row)
-    match @excursion.step(code, @last_taken, state.memory, @cache, now) {
+    match @excursion.step(code, @last_taken, @guesses, state.memory, @cache, now) {
       :nothing => {}
       :request(load, address) => {
         origin = Origin {

@@ -1,9 +1,16 @@
 // Holds an excursion's stores, so that they never reach real memory.
 import ./instruction { Word }
 
-// A provisional value. An unknown one has no word at all, only the position of the load that
-// couldn't supply it, so there's nothing from which to compute an address.
-pub type Value = known(Word) | unknown(load: Size)
+// A provisional value. An unknown one has the position of the load that couldn't supply it, and
+// perhaps a guess at its word. A guess can steer a branch, but never makes an address.
+pub type Value = known(Word) | unknown(load: Size, guess: Word?)
+
+pub inline fn Value.word_or_guess(self) -> Word? {
+  match self {
+    :known(word) => word
+    :unknown(_, guess) => guess
+  }
+}
 
 const max_capacity = 64
 pub type Capacity = Int where 0 <= it <= max_capacity

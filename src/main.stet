@@ -23,6 +23,7 @@ data RunOptions {
   scratch_words: Capacity = 16,  // addresses that one excursion can store to
   patience: Patience = 4,        // pause a load after N fruitless excursions in a row
   pause: Size = 32,              // misses that a pause lasts, or 0 for no pauses
+  guess_words: Bool,             // guess that a missing word is the one that its load last got
   max_steps: Size?,              // give up after N real instructions
 }
 
@@ -66,6 +67,7 @@ fn run(file: cli.File, options: RunOptions) {
     cache_lines: options.cache_lines,
     scratch_words: options.scratch_words,
     policy: Policy { patience: options.patience, pause: options.pause },
+    guess_words: options.guess_words,
   }
 
   var state = Machine.new(loaded)

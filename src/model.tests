@@ -19,8 +19,10 @@ pub data Tally {
   needs: Int? = none,
 }
 
-// If `missing` names a load, the word is meaningless.
-type Cell { word: Word, missing: Int? = none }
+// If `missing` names a load, the word is a guess, or else it's meaningless.
+type Cell { word: Word, missing: Int? = none, is_guess: Bool = false }
+
+fn Cell.has_word(self) -> Bool { @missing is none or @is_guess }
 
 type Request { load: Int, trip: Int, kind: Text, marks_met: Int }
 type Held { number: Int, arrives: Int, unread: Request? = none }
@@ -45,6 +47,7 @@ pub type Model {
   trips: List<Trip> = [],
   pauses: Map<Int, Int> = Map(),
   taken: Map<Int, Bool> = Map(),
+  finished: Map<Int, Word> = Map(),  // What each load got when it last really finished.
   met: List<Text> = [],  // The kinds of the marks that the latest excursion has met.
   pub readonly fates: Map<(Text, Fate), Int> = Map(),  // How many there were for each kind.
   pub readonly memory: List<Word>,
@@ -147,7 +150,10 @@ fn Model.real_step(edit self) -> Ending? {
   @position += 1
   match current.operation {
     :halt => return :halted(@registers[current.subject].word)
-    :load => @registers[current.subject] = Cell { word: @memory[value] }
+    :load => {
+      @registers[current.subject] = Cell { word: @memory[value] }
+      @finished[at] = @memory[value]
+    }
     :store => @memory[value] = @registers[current.subject].word
     :beq | :bne | :blt | :bge => {
       @taken[at] = value == 1
@@ -218,7 +224,8 @@ fn Model.run_ahead(edit self, awaited: Int) {
   @tallies[@position].excursions += 1
   @trips.push(Trip { trigger: @position })
   @met.clear()
-  @registers[@code[@position].subject].missing = @position
+  @registers[@code[@position].subject] =
+    @with_guess(@position, Cell { word: 0, missing: @position })
   @position += 1
 
   var stores = Map<Word, Cell>()
@@ -226,6 +233,13 @@ fn Model.run_ahead(edit self, awaited: Int) {
   @cycles += 1
   while @cycles < arrives and @provisional_step(edit stores, awaited) { @cycles += 1 }
   (@registers, @position) = saved
+}
+
+// What the load at `at` carries on with, when it got this.
+fn Model.with_guess(self, at: Int, got: Cell) -> Cell {
+  if got.has_word() or not @settings.guess_words { return got }
+  word = @finished.get(at) else return got
+  Cell { ..got, word, is_guess: true }
 }
 
 fn Model.provisional_kind(self) -> Text { @met.last() else @stretches[@stretches.size - 1].kind }
@@ -238,6 +252,7 @@ fn Model.provisional_step(edit self, edit stores: Map<Word, Cell>, awaited: Int)
 
   value = @evaluate(current)
   missing = @registers[current.left].missing else @registers[current.right].missing
+  has_words = @registers[current.left].has_word() and @registers[current.right].has_word()
   if current.operation is :load | :store and missing is none and value >= @memory.size {
     return false
   }
@@ -258,7 +273,7 @@ fn Model.provisional_step(edit self, edit stores: Map<Word, Cell>, awaited: Int)
         none
       }
 
-      @registers[current.subject] = found else Cell { word: 0, missing: at }
+      @registers[current.subject] = @with_guess(at, found else Cell { word: 0, missing: at })
     }
     :store => if missing is none {
       stores[value] = @registers[current.subject]
@@ -269,10 +284,14 @@ fn Model.provisional_step(edit self, edit stores: Map<Word, Cell>, awaited: Int)
     }
     :beq | :bne | :blt | :bge => {
       if missing is not none { @guesses += 1 }
-      taken = if missing is none { value == 1 } else { @taken.get(at) else false }
+      taken = if has_words { value == 1 } else { @taken.get(at) else false }
       if taken { @position = current.constant }
     }
-    else => @registers[current.subject] = Cell { word: value, missing }
+    else => @registers[current.subject] = Cell {
+      word: value,
+      missing,
+      is_guess: has_words and missing is not none,
+    }
   }
 
   true

@@ -14,6 +14,7 @@ pub data Settings {
   cache_lines: LineCount,
   scratch_words: Capacity,
   policy: Policy,
+  guess_words: Bool = false,
 }
 
 pub type Processor {
@@ -21,11 +22,12 @@ pub type Processor {
   baseline_cache: Cache,  // It sees only real loads, so one pass times both processors.
   excursion: Excursion,
   policy: Policy,
+  guess_words: Bool,
 
   // These have an entry for each position in the code.
   throttles: List<Throttle>,
   last_taken: List<Bool>,
-  guesses: List<Word?>,
+  guesses: List<Word?>,  // The word that each load last really got, if words are guessed.
   pub readonly counts: Counts,
 
   pub readonly lookups: Lookups,  // It's only told of early requests if the program has marks.
@@ -80,6 +82,7 @@ pub fn Processor.new(settings: Settings, code_size: Size, marks: [Mark] = []) ->
     baseline_cache: Cache.new(settings.cache_lines, settings.latency),
     excursion: Excursion.new(settings.scratch_words),
     policy: settings.policy,
+    guess_words: settings.guess_words,
     throttles: List.filled(code_size, Throttle.new()),
     last_taken: List.filled(code_size, false),
     guesses: List.filled(code_size, none),
@@ -209,6 +212,9 @@ inline fn Processor.run_steps(
       :branched(taken) => @last_taken[position] = taken
       :loaded(address) => {
         @time_load(state, code, position, address, step, has_marks)
+
+        // The load has only now finished, so its own excursion couldn't guess this word.
+        if @guess_words { @guesses[position] = state.memory[address] }
         if @counts.is_clock_full() {
           proof limit_is_ignored(old state, code, max_steps, step + 1, step + 1)
           prove state == plain_run.given(old state, code, step + 1).after(step + 1).state

@@ -177,16 +177,16 @@ fn compare_with_model(program: Program, settings: Settings, max_steps: Size) -> 
   measured
 }
 
-fn compare_sample(seed: Int, max_steps: Size = 400) -> Counts {
+fn compare_sample(seed: Int, max_steps: Size = 400, guess_words: Bool = false) -> Counts {
   var rng = random.new(seed)
   program = samples.any_program(edit rng)
-  settings = samples.any_settings(edit rng)
+  settings = Settings { ..samples.any_settings(edit rng), guess_words }
   marks = samples.any_marks(edit rng, program.code.size)
   compare_with_model(Program { ..program, marks }, settings, max_steps)
 }
 
 test "a random program's state and counts match the plain model's" (seed: u32) {
-  _ = compare_sample(seed)
+  _ = compare_sample(seed, guess_words: each(false, true))
 }
 
 test "the random programs reach every count" {
@@ -201,7 +201,8 @@ test "the random programs reach every count" {
 
 test "long runs match the plain model too" {
   set_time_limit(120s)
-  runs = List.filled_by(40, seed => compare_sample(seed, 20_000))
+  guess_words = each(false, true)
+  runs = List.filled_by(40, seed => compare_sample(seed, 20_000, guess_words))
   expect runs.count(run => run.instructions == 20_000 and run.waited > 10_000) >= 5
 }
 
@@ -224,7 +225,8 @@ test "so does a long run that never settles" {
            load r5, [r2 + 512]
            jump again
     """)
-  settings = Settings { ..small, latency: 8, policy: Policy { patience: 2, pause: 20 } }
+  policy = Policy { patience: 2, pause: 20 }
+  settings = Settings { ..small, latency: 8, policy, guess_words: each(false, true) }
   measured = compare_with_model(program, settings, 100_000)
   expect measured.loads.sum(load => load.useful) > 100 and measured.guessed_branches > 100
 }
@@ -265,7 +267,7 @@ test "any instructions at all match the plain model" (
   first = Instruction { operation: :load, subject: 1 }
   marks = samples.any_marks(edit rng, 1 + code.size)
   program = Program { code: [first] + code, memory_size: 64, words: copy words[..], marks }
-  _ = compare_with_model(program, small, 200)
+  _ = compare_with_model(program, Settings { ..small, guess_words: each(false, true) }, 200)
 }
 
 test "with an empty cache, an excursion's requests don't depend on memory" (seed: u32) {

@@ -50,6 +50,7 @@ pub fn Excursion.begin(edit self, state: Machine, load: Size, missing: Register,
 }
 
 // `last_taken` says which way each branch last really went, and `guesses` has each load's guess.
+// It's empty if words aren't guessed.
 pub inline fn Excursion.step(
   edit self,
   code: [Instruction],
@@ -59,7 +60,7 @@ pub inline fn Excursion.step(
   lines: Cache,
   now: Cycle,
 ) -> Finding {
-  proved require last_taken.size == guesses.size == code.size
+  proved require last_taken.size == code.size
 
   claim never panics
 
@@ -85,7 +86,7 @@ pub inline fn Excursion.step(
   // A load takes what was stored at its address, or else memory's word if that has arrived. If that
   // gives it neither a word nor a guess, it takes its own guess.
   claim if code.get(old @position) is some(next) and result is not :program_end {
-    guess = guesses[old @position]
+    guess = guess_at(guesses, old @position)
     match (old self).next_address(code) {
       some(:known(address)) => @registers[next.subject] == match (old @stores).get(address) {
         some(:unknown(needs, none)) => :unknown(needs, guess)
@@ -156,29 +157,28 @@ inline fn Excursion.step_blind(
   last_taken: [Bool],
   guesses: [Word?],
 ) -> Finding {
+  guessed = if guesses.is_empty() { none } else { @guessed_action(current) }
   match current.operation.kind {
     :calculate => {
-      guess: Word? = if @guessed_action(current) is some(:write(word)) { word } else { none }
+      guess: Word? = if guessed is some(:write(word)) { word } else { none }
       @registers[current.subject] = :unknown(needs, guess)
       :nothing
     }
     :load => {
-      @registers[current.subject] = :unknown(position, guesses[position])
+      @registers[current.subject] = :unknown(position, guess_at(guesses, position))
       :impossible(position, needs)
     }
     :store => :nothing
     :branch => {
-      taken = match @guessed_action(current) {
-        some(:branch(by_guess)) => by_guess
-        else => last_taken[position]
-      }
-
+      taken = if guessed is some(:branch(by_guess)) { by_guess } else { last_taken[position] }
       if taken { @position = current.constant }
       :guessed
     }
     :halt => :program_end
   }
 }
+
+pub inline fn guess_at(guesses: [Word?], load: Size) -> Word? { try guesses.get(load) }
 
 // Returns none if an operand is neither known nor guessed.
 inline fn Excursion.guessed_action(self, current: Instruction) -> Action? {
@@ -201,7 +201,7 @@ inline fn Excursion.load(
 
   if @stores.get(address) is some(stored) {
     @registers[subject] = match stored {
-      :unknown(needs, none) => :unknown(needs, guesses[position])
+      :unknown(needs, none) => :unknown(needs, guess_at(guesses, position))
       else => stored
     }
 
@@ -212,7 +212,7 @@ inline fn Excursion.load(
   @registers[subject] = if is_here {
     :known(memory[address])
   } else {
-    :unknown(position, guesses[position])
+    :unknown(position, guess_at(guesses, position))
   }
 
   if arrival is none { :request(position, address) } else { :nothing }
@@ -276,7 +276,7 @@ pub fn step_ignores_words_that_have_not_arrived(
   lines: Cache,
   now: Cycle,
 ) -> Bool {
-  proved require last_taken.size == guesses.size == code.size and memory.size == other_memory.size
+  proved require last_taken.size == code.size and memory.size == other_memory.size
   proved require every address: Word {
     if address < memory.size and lines.has_arrived(address, now) {
       memory[address] == other_memory[address]
@@ -322,7 +322,7 @@ pub fn known_values_are_true(
   lines: Cache,
   now: Cycle,
 ) -> (Finding, Event) {
-  proved require last_taken.size == guesses.size == code.size and ahead.position == real.position
+  proved require last_taken.size == code.size and ahead.position == real.position
   proved require ahead.registers_fit(real) and ahead.memory_fits(memory, real)
 
   claim if result.0 is :request(_, address) { result.1 == :loaded(address) }

@@ -1,7 +1,7 @@
 // Steps the machine, works out how long its loads take, and runs ahead while they wait.
 import ./cache { Cache, Cycle, Latency, LineCount, Origin }
 import ./counts { Counts, max_instructions, no_count_is_above_the_events }
-import ./excursion { Excursion }
+import ./excursion { Excursion, guess_at }
 import ./instruction { Instruction, Word }
 import ./lookups { Lookups, Time }
 import ./machine { Ending, Machine, plain_run }
@@ -334,7 +334,14 @@ inline fn Processor.time_load(
   @counts.loads[position].misses += 1
   if @throttles[position].admit(@policy) {
     @counts.loads[position].excursions += 1
-    @run_ahead(state, code, position, now, now + access.wait, has_marks)
+
+    // Each call is compiled for its own literal, so a run that guesses no words pays nothing for
+    // them.
+    if @guess_words {
+      @run_ahead(state, code, position, now, now + access.wait, has_marks, guess_words: true)
+    } else {
+      @run_ahead(state, code, position, now, now + access.wait, has_marks, guess_words: false)
+    }
   } else {
     @counts.loads[position].paused += 1
   }
@@ -342,7 +349,7 @@ inline fn Processor.time_load(
 
 // The slow load has the cycle in which it missed and the one in which its word arrives. Each cycle
 // between them runs one provisional instruction.
-fn Processor.run_ahead(
+inline fn Processor.run_ahead(
   edit self,
   state: Machine,
   code: [Instruction],
@@ -350,6 +357,7 @@ fn Processor.run_ahead(
   missed: Cycle,
   arrives: Cycle,
   has_marks: Bool,
+  guess_words: Bool,
 ) {
   proved require trigger < code.size == @throttles.size and has_marks == @lookups.has_marks()
   proved require 0 <= missed < arrives <= missed + @cache.latency
@@ -401,7 +409,8 @@ fn Processor.run_ahead(
 
   // The slow load's own mark has already begun the real lookup, so the excursion hasn't met it.
   var row = @lookups.current, is_across = false
-  @excursion.begin(state, trigger, code[trigger].subject, @guesses[trigger])
+  guesses: [Word?] = if guess_words { @guesses } else { [] }
+  @excursion.begin(state, trigger, code[trigger].subject, guess_at(guesses, trigger))
   for now in missed + 1..arrives {
     invariant @counts.events() + (arrives - now) <= @counts.waited
     invariant has_counted(@counts, old @counts)
@@ -427,7 +436,7 @@ fn Processor.run_ahead(
 
     proof no_count_is_above_the_events(@counts)
     proof no_row_is_above_the_events(@lookups, @counts, row)
-    match @excursion.step(code, @last_taken, @guesses, state.memory, @cache, now) {
+    match @excursion.step(code, @last_taken, guesses, state.memory, @cache, now) {
       :nothing => {}
       :request(load, address) => {
         origin = Origin {

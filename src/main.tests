@@ -195,6 +195,15 @@ test "a linked list's lookups can't overlap, so its load is mostly paused" with 
   })
 }
 
+test "guessing words doesn't help a linked list, as a guessed address is unknown" with scenarios {
+  with_tool(() => {
+    printed = report_for(chain, "--guess-words")
+    expect line_of(printed, "Useful early requests") == "0"
+    expect line_of(printed, "Wasted early requests") == "0"
+    expect line_of(printed, "11").ends_with(" itself")
+  })
+}
+
 test "a binary search wastes most of its requests" with scenarios {
   with_tool(() => {
     printed = report_for(bisect)
@@ -694,5 +703,31 @@ test "a load that's only met has a guess too, once it has really finished" with 
 
   with_tool(() => {
     expect run_source(flags, "--guess-words") == CommandResult { stdout }
+  })
+}
+
+test "an address that comes from a guess isn't requested, even if the guess is right"
+    with scenarios {
+  text = """
+    ; Both lists have the length 32, and each ends with a word in a line of its own.
+    .memory 1024
+    .words 32
+            set r9, 32
+            store r9, [256]
+            set r8, 512
+    list:   load r3, [r2]
+            load r4, [r2 + r3]
+            set r7, 60
+    score:  sub r7, r7, 1
+            bne r7, r0, score
+            add r2, r2, 256
+            blt r2, r8, list
+            halt r3
+    """
+
+  with_tool(() => {
+    printed = report_for(text, "--guess-words")
+    expect line_of(printed, " 4") == "r4, [r2 + r3] 2 2 200 2 0 0 0 2 load 3"
+    expect printed == report_for(text)
   })
 }

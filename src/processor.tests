@@ -115,6 +115,51 @@ test "a load whose excursions find nothing pauses, while one that helps others g
   expect measured.loads[23] == LoadCounts { runs: 10, requested: 10, useful: 10 }
 }
 
+const guessing = Settings { ..small, policy: Policy { patience: 1, pause: 0 }, guess_words: true }
+
+// One load reads `words` from `addresses`, and the last of them misses. Returns whether that miss's
+// excursion guessed 7, which is its only way to request the last load early.
+fn guesses_seven(addresses: [Int], words: [Int], settings: Settings = guessing) -> Bool {
+  var source = "set r7, 7\n"
+  for turn, address in addresses {
+    source.add("set r1, {words[turn]}\nstore r1, [{address}]\n")
+    source.add("set r1, {address}\nstore r1, [{turn}]\n")
+  }
+
+  measured = measure(
+    """
+      {source}
+             set r8, {addresses.size}
+      again: load r2, [r9]
+             add r9, r9, 1
+             {"set r1, 0\n".repeat(20)}
+             load r3, [r2]
+             blt r9, r8, wait
+             beq r3, r7, seven
+             halt r0
+      wait:  {"set r1, 0\n".repeat(20)}
+             jump again
+      seven: load r4, [4000]
+      """,
+    settings,
+  )
+  measured.loads[measured.loads.size - 1].requested == 1
+}
+
+test "a guess is the load's latest word, and never the one that's being waited for" {
+  expect guesses_seven([100, 200, 300], [1, 7, 1])
+  expect not guesses_seven([100, 200, 300], [7, 1, 1])
+  expect not guesses_seven([100, 200, 300], [1, 1, 7])
+  expect not guesses_seven([300], [7])
+  expect not guesses_seven([100, 200, 300], [1, 7, 1], Settings { ..guessing, guess_words: false })
+}
+
+test "a load's word is remembered after a hit, and after a miss in a pause" {
+  expect guesses_seven([100, 101, 300], [1, 7, 1])
+  impatient = Settings { ..guessing, policy: Policy { patience: 1, pause: 1 } }
+  expect guesses_seven([100, 200, 300], [1, 7, 1], impatient)
+}
+
 fn tally_of(load: LoadCounts) -> Tally {
   Tally {
     runs: load.runs,
@@ -199,6 +244,25 @@ test "the random programs reach every count" {
   expect runs.count(run => run.scratch_overflows > 0) >= 10
 }
 
+// Returns the cycles that guessing words saves.
+fn compare_branching_sample(seed: Int) -> Int {
+  var rng = random.new(seed)
+  unmarked = samples.any_branching_program(edit rng)
+  program = Program { ..unmarked, marks: samples.any_marks(edit rng, unmarked.code.size) }
+  settings = samples.any_settings(edit rng)
+  compare_with_model(program, settings, 400).waited
+    - compare_with_model(program, Settings { ..settings, guess_words: true }, 400).waited
+}
+
+test "a program that often branches on its words matches the plain model" (seed: u32) {
+  _ = compare_branching_sample(seed)
+}
+
+test "guessing words gains time in some of those programs, and loses it in others" {
+  gains = List.filled_by(200, seed => compare_branching_sample(seed))
+  expect gains.count(gain => gain > 0) >= 20 and gains.count(gain => gain < 0) >= 20
+}
+
 test "long runs match the plain model too" {
   set_time_limit(120s)
   guess_words = each(false, true)
@@ -272,7 +336,7 @@ test "any instructions at all match the plain model" (
 
 test "with an empty cache, an excursion's requests don't depend on memory" (seed: u32) {
   var rng = random.new(seed)
-  settings = samples.any_settings(edit rng)
+  settings = Settings { ..samples.any_settings(edit rng), guess_words: each(false, true) }
   code = [Instruction { operation: :load, subject: 2 }] + samples.any_program(edit rng).code
 
   var first = Processor.new(settings, code.size), second = Processor.new(settings, code.size)
@@ -281,6 +345,9 @@ test "with an empty cache, an excursion's requests don't depend on memory" (seed
   _ = first.run(edit state, code, 1)
   _ = second.run(edit other_state, code, 1)
   expect first.counts.loads[0].excursions == 1
+
+  // The load has finished by now, so its word is its next guess.
+  if settings.guess_words { first.guesses[0] = other_state.registers[2] }
   expect first == second
 }
 

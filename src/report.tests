@@ -100,7 +100,7 @@ fn outcome(original: Program, settings: Settings, max_steps: Size) -> (Ending, T
 test "marks only add a table to the report" (seed: u32) {
   var rng = random.new(seed)
   plain = samples.any_program(edit rng)
-  settings = samples.any_settings(edit rng)
+  settings = Settings { ..samples.any_settings(edit rng), guess_words: each(false, true) }
   marks = samples.any_marks(edit rng, plain.code.size)
   max_steps = rng.below(600)
 
@@ -133,7 +133,7 @@ test "the tables' columns add up to the report's totals" (seed: u32) {
   var rng = random.new(seed)
   plain = samples.any_program(edit rng)
   marks = samples.any_marks(edit rng, plain.code.size)
-  settings = samples.any_settings(edit rng)
+  settings = Settings { ..samples.any_settings(edit rng), guess_words: each(false, true) }
   (_, printed) = outcome(Program { ..plain, marks }, settings, rng.below(600))
   sections = printed.split_text("\n\n").list()
 
@@ -150,5 +150,22 @@ test "the tables' columns add up to the report's totals" (seed: u32) {
     ("impossible", "Impossible early requests"),
   ] {
     expect column_total(sections[3], heading) == figure(printed, label)
+  }
+}
+
+test "guessing words changes neither the ending, the instructions nor the cycles when only waiting" (
+  seed: u32,
+) {
+  var rng = random.new(seed)
+  program = each(samples.any_program(edit rng), samples.any_branching_program(edit rng))
+  settings = samples.any_settings(edit rng)
+  max_steps = rng.below(600)
+
+  (ending, printed) = outcome(program, settings, max_steps)
+  (guessed_ending, guessed) =
+    outcome(program, Settings { ..settings, guess_words: true }, max_steps)
+  expect guessed_ending == ending
+  for label in ["Instructions", "Cycles, only waiting"] {
+    expect figure(guessed, label) == figure(printed, label)
   }
 }

@@ -31,6 +31,46 @@ pub fn any_program(edit rng: Rng) -> Program {
   Program { code, memory_size, words }
 }
 
+// Its words are small, and it often branches on them, so that it matters what's guessed. Some of
+// its loads first run late, and some are at addresses that it has loaded or stored to.
+pub fn any_branching_program(edit rng: Rng) -> Program {
+  var code = List<Instruction>()
+  size = 6 + rng.below(20)
+  while code.size < size {
+    (subject, left) = (Register(2 + rng.below(4)), Register(2 + rng.below(4)))
+    right = Register(rng.below(6))
+    place = Instruction { operation: :load, subject, constant: Word(16 * rng.below(2)) }
+    ahead = Word(min(code.size + 2 + rng.below(4), size))
+    code.push(match rng.below(12) {
+      0..=3 => Instruction { ..place, left: 1, constant: Word(rng.below(500)) }
+      4 => place
+      5 => Instruction { ..place, operation: :store }
+      6 => Instruction { ..place, operation: [Operation.load, :store][rng.below(2)], left }
+      7 => Instruction { operation: [Operation.bxor, :less][rng.below(2)], subject, left, right }
+      else => Instruction {
+        operation: Operation.all[12 + rng.below(4)],
+        left,
+        right,
+        constant: ahead,
+      }
+    })
+  }
+
+  code.push(Instruction {
+    operation: :add,
+    subject: 1,
+    left: 1,
+    constant: Word(16 + rng.below(99)),
+  })
+
+  code.push(Instruction { operation: :band, subject: 1, left: 1, constant: 511 })
+  code.push(Instruction { operation: :beq })
+
+  var words = List<Word>()
+  for _ in 0..memory_size { words.push(Word(rng.below(3))) }
+  Program { code, memory_size, words }
+}
+
 // From none to every instruction is marked, with a few kinds that share their marks.
 pub fn any_marks(edit rng: Rng, code_size: Int) -> List<Mark> {
   var marks = List<Mark>()

@@ -36,6 +36,7 @@ at  load              runs  misses  waited  excursions  paused  useful  wasted  
 | chain.asm | The same sum, from a linked list | 1.00x | The load needs itself, so every request is impossible |
 | bisect.asm | Binary search | 1.13x | Each step is a guess, so most requests are wasted |
 | catalog.asm | Three kinds, with marks | 2.15x | See [Each kind of lookup](#each-kind-of-lookup) |
+| lengths.asm | Lists that begin with their length | 3.97x | See [Guessing a missing word](#guessing-a-missing-word) |
 
 ## Reading the report
 The table has a row for each load, and `at` is its position in the code, counting from 0.
@@ -105,6 +106,7 @@ loans        500           500      500        50,500  101.00        1  31522   
 | `--scratch-words` | 16 | Addresses that one excursion can store to, up to 64 |
 | `--patience` | 4 | A load is paused after this many excursions in a row that found nothing useful |
 | `--pause` | 32 | How many of that load's misses the pause lasts. 0 turns pauses off |
+| `--guess-words` | off | An excursion [guesses](#guessing-a-missing-word) the words that it doesn't have. It takes no value |
 | `--max-steps` | 2^56, the most | Gives up after this many real instructions |
 
 A run also gives up when the clock runs out, which is once its loads have waited for more than
@@ -112,6 +114,29 @@ A run also gives up when the clock runs out, which is once its loads have waited
 
 The exit code is 0 if the program halted, 1 if it faulted or the run gave up (the report is still
 printed), 2 for a bad option or file, and 3 if output couldn't be written.
+
+### Guessing a missing word
+With `--guess-words`, an excursion that doesn't have a load's word carries on with a guess: the word
+that the same load got the last time that it really finished. That goes for the stalled load, and for
+any load that the excursion meets and gets no word for. A load that has never finished has no guess.
+
+- The excursion calculates with a guess, and can store it and load it back. What comes of that is a
+  guess too. A calculation with an operand that's neither known nor guessed has no guess.
+- A branch on a guess goes the way that the guess says, and still counts under `branches guessed`. If
+  either operand is neither known nor guessed, it goes as it last really did.
+- **A guess never makes an address.** The word is still unknown, so a load whose address comes from it
+  is impossible, and such a store is skipped. Guessing won't follow a linked list.
+
+Guessing costs no cycles, and doesn't change the answer, the instructions or the cycles when only
+waiting. But **a guess can lose time as well as gain it.** A wrong one can lead the excursion away from
+the loads that come next, and its wasted requests can evict lines that are still needed. Even a right
+one can spend the excursion on work that has nothing to request. examples/lengths.asm has two kinds of
+list, each about as long as the one before:
+
+| Kind | Cycles | With `--guess-words` | Why |
+|-|-|-|-|
+| spread | 26,920 | 17,920 | Each entry has its own line. The excursion now stays in the list and requests them all, so most lists wait once and not twice |
+| packed | 6,576 | 10,276 | The entries share the length's line. The excursion used to leave each list after one entry, and so reached many more lists |
 
 ## Writing programs
 There are 16 registers of 32 bits, and r0 is always zero. Memory is up to 2^24 words, and an address

@@ -9,6 +9,7 @@ const postings: [u8] = embed "../examples/postings.asm"
 const chain: [u8] = embed "../examples/chain.asm"
 const bisect: [u8] = embed "../examples/bisect.asm"
 const catalog: [u8] = embed "../examples/catalog.asm"
+const lengths: [u8] = embed "../examples/lengths.asm"
 
 // `load r1, [0]` and `halt r1`, with 42 in the only word of memory.
 const answer: List<u8> = concat([
@@ -221,6 +222,19 @@ test "a catalog's lookups gain in different ways" with scenarios {
     expect line_of(printed, "books") == "500 21,000 118,801 466,200 3.92 242 1634 3,481 22 37 4,238"
     expect line_of(printed, "loans") == "500 500 500 50,500 101.00 1 31522 500 500 0 528"
     expect line_of(printed, "(outside)") == "- 285,627 285,627 285,627 1.00 - - 0 0 0 0"
+  })
+}
+
+test "guessing lengths gains time for one kind of list, and loses it for another" with scenarios {
+  with_tool(() => {
+    printed = report_for(lengths)
+    expect line_of(printed, "Running ahead is") == "3.97 times as fast."
+    expect line_of(printed, "spread") == "100 6,920 26,920 151,320 5.62 277 6144 1,244 0 0 0"
+    expect line_of(printed, "packed") == "100 5,776 6,576 15,776 2.40 164 32256 92 92 0 0"
+
+    guessed = report_for(lengths, "--guess-words")
+    expect line_of(guessed, "spread") == "100 6,920 17,920 151,320 8.44 277 6144 1,334 0 9 0"
+    expect line_of(guessed, "packed") == "100 5,776 10,276 15,776 1.54 164 30976 55 55 0 0"
   })
 }
 

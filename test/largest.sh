@@ -26,6 +26,10 @@ grep -qx "Answer: $(( (8 * lines * (lines - 1) + 15 * lines) % 4294967296 ))" ou
 grep -qx 'Useful early requests  *1,048,571' out
 grep -qx 'Wasted early requests  *0' out
 
+# Nothing here branches on a loaded word, so guessing words changes nothing.
+"$PROGRAM" run sweep.bin --latency 1000000 --cache-lines 1048576 --scratch-words 64 --guess-words |
+  cmp - out
+
 awk 'BEGIN {
   print ".memory 16777216"
   for (i = 0; i < 1000000; i++) print "at" i ": load r1, [" i * 16 "]"
@@ -35,6 +39,7 @@ awk 'BEGIN {
 "$PROGRAM" run long.bin > out
 grep -qx 'Useful early requests  *990,000' out
 [ "$(grep -c ' r1, \[' out)" = 1000000 ]
+"$PROGRAM" run long.bin --guess-words | cmp - out
 
 # Each of the same loads is a kind of its own, and one load in a hundred misses.
 mv out unmarked

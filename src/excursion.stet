@@ -83,6 +83,32 @@ pub inline fn Excursion.step(
     (@registers[next.subject] is :known(_)) == (old self).knows_operands(next)
   }
 
+  // It has a guess just if each operand is known or has one, and that's what their words come to.
+  claim if code.get(old @position) is some(next) and next.operation.kind is :calculate {
+    if @registers[next.subject] is :unknown(_, guess) {
+      match (old self).action_by_guess(next, guesses) {
+        some(action) => guess is some(word) and action == :write(word)
+        none => guess is none
+      }
+    }
+  }
+
+  // A branch on an unknown value counts as guessed. It goes as its operands' words and guesses say,
+  // or as it last did if one of them has neither.
+  claim (result is :guessed)
+    == (code.get(old @position) is some(next)
+      and next.operation.kind is :branch
+      and not (old self).knows_operands(next))
+  claim if result is :guessed {
+    next = code[old @position]
+    is_taken = match (old self).action_by_guess(next, guesses) {
+      some(action) => action == :branch(true)
+      none => last_taken[old @position]
+    }
+
+    @position == if is_taken { Int(next.constant) } else { old @position + 1 }
+  }
+
   // A load takes what was stored at its address, or else memory's word if that has arrived. If that
   // gives it neither a word nor a guess, it takes its own guess.
   claim if code.get(old @position) is some(next) and result is not :program_end {
@@ -245,6 +271,16 @@ spec fn Excursion.knows_operands(self, next: Instruction) -> Bool {
   @registers[next.left] is :known(_) and @registers[next.right] is :known(_)
 }
 
+// What the instruction does with its operands' words or guesses, if words are guessed.
+spec fn Excursion.action_by_guess(self, next: Instruction, guesses: [Word?]) -> Action? {
+  if guesses.size == 0 { return none }
+  match (@registers[next.left], @registers[next.right]) {
+    (:known(left) | :unknown(_, some(left)), :known(right) | :unknown(_, some(right))) =>
+      next.action(left, right)
+    else => none
+  }
+}
+
 // The next two functions are never called. They prove that an excursion can't depend on a word
 // that it doesn't have yet, by changing those words and getting the same outcome.
 
@@ -310,8 +346,8 @@ spec fn Excursion.memory_fits(self, memory: [Word], real: Machine) -> Bool {
 
 // This is never called either. Take any machine that has the words that an excursion knows, and
 // whatever you like for the rest. After a step of each, it still has them, and a request is for the
-// very address that it loaded. So nothing that's called known is stale or made up. The two only
-// part at a guessed branch, or at a store whose address is unknown.
+// very address that it loaded. So nothing that's called known is stale, made up or guessed. The two
+// only part at a guessed branch, or at a store whose address is unknown.
 pub fn known_values_are_true(
   edit ahead: Excursion,
   edit real: Machine,

@@ -76,6 +76,8 @@ pub fn Processor.new(settings: Settings, code_size: Size, marks: [Mark] = []) ->
   claim result.is_at(0) and result.counts.instructions == 0 and not result.counts.is_clock_full()
   claim result.policy == settings.policy and result.throttles.size == code_size
   claim every throttle in result.throttles { throttle.is_fresh() }
+  claim result.guess_words == settings.guess_words
+    and every guess in result.guesses { guess is none }
 
   Processor {
     cache: Cache.new(settings.cache_lines, settings.latency),
@@ -190,6 +192,11 @@ inline fn Processor.run_steps(
     is_as_last_load_left(processor.throttles, old @throttles)
   }
 
+  // A load's guess is the word that it got when it last finished, and never the one that it awaits.
+  claim before Processor.time_load(processor, _, _, _, _, _, _) {
+    processor.guess_words == old @guess_words and processor.guesses_latest_words(old @guesses)
+  }
+
   claim never uses Excursion.begin except [Processor.time_load]
   claim never uses Excursion.step except [Processor.time_load]
 
@@ -201,12 +208,21 @@ inline fn Processor.run_steps(
     invariant state == plain_run.given(old state, code, max_steps).after(step).state
     invariant @lookups_are_at(step) and has_marks == @lookups.has_marks()
     invariant if has_marks { @lookups.has_shared_out_requests(@counts.loads) }
+    invariant if has_marks {
+      every at, row in @lookups.rows { row.requested - row.useful >= @cache.unread_for_row(at) }
+    }
+
     invariant @is_at(step) and not @counts.is_clock_full()
     invariant has_counted(@counts, old @counts)
     invariant is_as_last_load_left(@throttles, old @throttles)
+    invariant @guesses_latest_words(old @guesses)
 
     position = state.position
     if has_marks { @follow_mark(state, code, step) }
+    prove if has_marks {
+      every at, row in @lookups.rows { row.requested - row.useful >= @cache.unread_for_row(at) }
+    }
+
     match state.step(code) {
       :ran => {}
       :branched(taken) => @last_taken[position] = taken
@@ -288,6 +304,24 @@ inline fn Processor.time_load(
   // A miss starts one excursion, unless its load is paused. Then nothing runs ahead at all.
   claim Excursion.begin.calls.size == Int(runs_ahead)
   claim if not runs_ahead { Excursion.step never called }
+
+  // The excursion starts from this load, and is never told that its word has arrived.
+  claim before Excursion.begin(_, from, load, missing, _) {
+    from == state and load == position and missing == code[position].subject
+  }
+
+  claim before Excursion.step(_, _, _, _, memory, lines, now) {
+    memory == state.memory and not lines.has_arrived(address, now)
+  }
+
+  // It has every load's guess if words are guessed, and otherwise none at all.
+  claim before Excursion.begin(_, _, _, _, guess) {
+    guess == if old @guess_words { (old @guesses)[position] } else { none }
+  }
+
+  claim before Excursion.step(_, _, _, guesses, _, _, _) {
+    if old @guess_words { guesses == old @guesses } else { guesses.is_empty() }
+  }
 
   // The run and any miss are counted for this load, and for no other.
   claim every at, earlier in (old @counts).loads {
@@ -378,6 +412,18 @@ inline fn Processor.run_ahead(
       and origin.load == load
       and origin.trigger == trigger
       and origin.excursion == (old @throttles)[trigger].excursions
+  }
+
+  // It starts from the slow load, and only has guesses if words are guessed.
+  claim before Excursion.begin(_, from, load, missing, guess) {
+    from == state
+      and load == trigger
+      and missing == code[trigger].subject
+      and guess == if guess_words { (old @guesses)[trigger] } else { none }
+  }
+
+  claim before Excursion.step(_, _, _, its_guesses, _, _, _) {
+    if guess_words { its_guesses == old @guesses } else { its_guesses.is_empty() }
   }
 
   // Each step goes on from where the last one left off.
@@ -508,6 +554,19 @@ spec fn is_as_last_load_left(throttles: [Throttle], at_first: [Throttle]) -> Boo
     last Processor.time_load(left) returned _ and throttles == left.throttles
   } else {
     throttles == at_first
+  }
+}
+
+// Whether each load that has finished has the word that it last got as its guess, if words are
+// guessed.
+spec fn Processor.guesses_latest_words(self, at_first: [Word?]) -> Bool {
+  @guesses.size == at_first.size and every load, guess in @guesses {
+    if @guess_words and Processor.time_load(position: load) called {
+      last Processor.time_load(state: real, position: load, address: source) returned _
+        and guess == real.memory.get(source)
+    } else {
+      guess == at_first[load]
+    }
   }
 }
 

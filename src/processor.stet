@@ -197,6 +197,22 @@ inline fn Processor.run_steps(
     processor.guess_words == old @guess_words and processor.guesses_latest_words(old @guesses)
   }
 
+  // No excursion or guess changes the instructions, which are the real steps less any that faults.
+  claim @counts.instructions
+    == Machine.step.calls.size - Int(result is :bad_address(_, _) | :no_instruction(_))
+  claim if result is :out_of_steps { @counts.instructions == max_steps or @counts.is_clock_full() }
+
+  // Or the cycles when only waiting. Those follow from each real load's address and place in the
+  // run.
+  claim before Processor.time_load(processor, _, _, _, address, step, _) {
+    last Machine.step returned :loaded(loaded)
+      and address == loaded
+      and step + 1 == Machine.step.calls.size
+      and processor.has_last_baseline(old self)
+  }
+
+  claim @has_last_baseline(old self)
+
   claim never uses Excursion.begin except [Processor.time_load]
   claim never uses Excursion.step except [Processor.time_load]
 
@@ -216,6 +232,7 @@ inline fn Processor.run_steps(
     invariant has_counted(@counts, old @counts)
     invariant is_as_last_load_left(@throttles, old @throttles)
     invariant @guesses_latest_words(old @guesses)
+    invariant Machine.step.calls.size == step and @has_last_baseline(old self)
 
     position = state.position
     if has_marks { @follow_mark(state, code, step) }
@@ -240,6 +257,8 @@ inline fn Processor.run_steps(
         }
       }
       :ended(ending) => {
+        prove ending is not :out_of_steps
+
         // A halt is carried out, but an instruction that faults isn't.
         @stop_at(step + Int(ending is :halted(_)))
         return ending
@@ -273,7 +292,7 @@ fn Processor.stop_at(edit self, step: Size) {
   proved require @lookups_are_at(step)
 
   claim never panics
-  claim @has_shared_out_time()
+  claim @has_shared_out_time() and @counts.instructions == step
 
   @counts.instructions = step
   @lookups.end(@time_at(step))
@@ -297,6 +316,10 @@ inline fn Processor.time_load(
   claim @counts.waited >= old @counts.waited
     and @counts.baseline_waited >= old @counts.baseline_waited
   claim has_counted(@counts, old @counts)
+
+  // The processor that only waits sees this load, and nothing of any excursion.
+  claim (@baseline_cache, @counts.baseline_waited)
+    == baseline_after(old @baseline_cache, old @counts.baseline_waited, address, step)
 
   spec is_miss = (old @cache).arrival(address) is none
   spec runs_ahead = is_miss and not (old @throttles)[position].is_paused(old @policy)
@@ -555,6 +578,27 @@ spec fn is_as_last_load_left(throttles: [Throttle], at_first: [Throttle]) -> Boo
   } else {
     throttles == at_first
   }
+}
+
+// Whether the processor that only waits is as the latest real load left it.
+spec fn Processor.has_last_baseline(self, at_first: Processor) -> Bool {
+  if Processor.time_load called {
+    last Processor.time_load(left) returned _
+      and @baseline_cache == left.baseline_cache
+      and @counts.baseline_waited == left.counts.baseline_waited
+  } else {
+    @baseline_cache == at_first.baseline_cache
+      and @counts.baseline_waited == at_first.counts.baseline_waited
+  }
+}
+
+// That processor's cache and its cycles of waiting, after a load that's this many steps into the
+// run. Only claims use this.
+fn baseline_after(take lines: Cache, waited: Int, address: Word, step: Int) -> (Cache, Int) {
+  require 0 <= step + waited <= Int.max_value() - lines.latency
+
+  wait = lines.read(address, step + waited).wait
+  (lines, waited + wait)
 }
 
 // Whether each load that has finished has the word that it last got as its guess, if words are

@@ -28,7 +28,7 @@
 11. The `waited` column adds up to the cycles running ahead, less the instructions.
 12. A guess, right or wrong, never changes my program's answer, its instructions or its cycles when
     only waiting.
-13. Without `--guess-words`, no word is guessed, so the option changes no report that doesn't ask for it.
+13. Without `--guess-words`, no word is guessed, and every report is as it was before that option.
 
 ## Other rules that a user would notice
 - Every instruction takes one cycle, and a load first waits for its line. Restoring the registers is
@@ -45,6 +45,7 @@
   a miss or a miss in a pause. What it gets in an excursion is never remembered.
 - An impossible load gets no word, so it takes its own guess. So does a load that finds an unknown value
   with no guess in the scratch store. One that finds a guess there takes that, and not its own.
+- Guesses change the cycles running ahead, so a run that fills the clock may give up at another step.
 - The scratch store holds an excursion's provisional stores.
 - A provisional store to an unknown address is skipped, so a later provisional load may read the old
   word and waste a request.

@@ -200,8 +200,10 @@ Two mistakes get no warning:
 - A run ends with the same answer or fault, registers and memory as it would with no cache and no
   excursions. If the clock runs out, that's so up to where it stopped. Both runs share the code for
   what an instruction means, which is only tested.
+- The instructions are the steps of that real run, and the cycles when only waiting follow from its
+  loads alone. So no guess, right or wrong, changes these or the answer, unless the clock runs out.
 
-**Unknown values**
+**Unknown values,** which include guessed ones
 - A calculation is unknown just if one of its operands is. A provisional load takes what was stored
   at its address, known or not, or else memory's word if that has arrived, and is otherwise unknown.
   No other register changes.
@@ -212,9 +214,18 @@ Two mistakes get no warning:
   real run never uses.
 - Neither the start of an excursion nor any step of it depends on a word that the cache says hasn't
   arrived. The word that's being waited for never counts as arrived, and nor does one that the same
-  excursion requested.
+  excursion requested. A guess may still be an earlier copy of such a word.
 - The only addresses that reach the cache are those of real loads, and those that an excursion's
   step has just asked for. A line that's in the cache or on its way isn't requested again.
+
+**Guessed words**
+- With `--guess-words`, a load's guess is the word that it got when it last really finished, and it has
+  none until then. The stalled load takes its guess, and so does any other that gets neither a word
+  nor a stored guess. Without the option, an excursion has no guessed word.
+- An unknown calculation has a guess just if each operand is known or has one, and that's what they
+  come to. A stored guess is loaded back as it was.
+- A branch is guessed just if an operand is unknown. It goes as the guesses say, or else by the record
+  of how it last went. Keeping that record is only tested.
 
 **Counts and pauses**
 - Each early request is counted once, for the load that it's for. It's useful if a real load reads
@@ -253,9 +264,10 @@ Two mistakes get no warning:
 - **The way in and out:** that the processor gets the program that's in the file and the options that
   you gave, and that the report prints its answer and its counts. These have example tests, and
   generated programs are written as bytes and read back.
-- **Timing:** the cycles, which line is evicted, which way a branch is guessed, and where an excursion
+- **Timing:** the cycles, which line is evicted, which way each branch last went, and where an excursion
   ends. These and all the report's counts are compared with a slow, plain model of the processor, on
-  random programs and on long runs. They're also checked to be the same however late the clock starts.
+  random programs and on long runs, with and without `--guess-words`. Without it, they're also checked
+  to be the same however late the clock starts.
 - **Marks:** each row's counts, its slowest lookup and its key are compared with that model too. Random
   programs are run with and without marks, to check that they end the same way and that the report
   only gains a table. The printed columns are added up and compared with the printed totals.

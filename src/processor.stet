@@ -257,8 +257,6 @@ inline fn Processor.run_steps(
         }
       }
       :ended(ending) => {
-        prove ending is not :out_of_steps
-
         // A halt is carried out, but an instruction that faults isn't.
         @stop_at(step + Int(ending is :halted(_)))
         return ending

@@ -196,36 +196,44 @@ Two mistakes get no warning:
   follows a lone CR, and a source with only CRs that begins with a comment is an empty program.
 
 ## What's proved
+These rules are proved of the emulated processor. They rest on things that are
+[only tested](#whats-only-tested): what each instruction does, how long a load waits, which line is
+evicted, how far an excursion gets, and that the report totals and prints what was counted. So no
+figure for cycles or speed is proved to be right.
+
 **The answer**
 - A run ends with the same answer or fault, registers and memory as it would with no cache and no
-  excursions. If the clock runs out, that's so up to where it stopped. Both runs share the code for
-  what an instruction means, which is only tested.
-- The instructions are the steps of that real run, and the cycles when only waiting follow from its
-  loads alone. So no guess, right or wrong, changes these or the answer, unless the clock runs out.
+  excursions.
+- Only real instructions are counted, and no excursion affects the cycles when only waiting. So no
+  guess, right or wrong, changes these or the answer.
+- If the clock runs out, both rules hold up to where the run stopped, and a guess can move that point.
 
 **Unknown values,** which include guessed ones
-- A calculation is unknown just if one of its operands is. A provisional load takes what was stored
-  at its address, known or not, or else memory's word if that has arrived, and is otherwise unknown.
-  No other register changes.
-- A provisional load is impossible just if a register in its address is unknown, and then asks for
-  nothing. Otherwise it asks for exactly its address, if that's in memory and isn't already held.
+- A calculation is unknown just if one of its operands is.
+- An excursion's load is impossible just if a register in its address is unknown. It then requests
+  nothing, and its value is unknown.
+- A load from a known address takes what the excursion stored there, or else memory's word if that has
+  arrived, and is otherwise unknown. It requests exactly that address, unless that's outside memory,
+  in the scratch store, in the cache or on its way.
+- A calculation or a load changes only the register that it writes, and nothing else changes any.
 - Each value that an excursion knows is the one that the real run would have there, until it guesses
   a branch or skips a store whose address is unknown. After that, it may request an address that the
-  real run never uses.
-- Neither the start of an excursion nor any step of it depends on a word that the cache says hasn't
-  arrived. The word that's being waited for never counts as arrived, and nor does one that the same
-  excursion requested. A guess may still be an earlier copy of such a word.
-- The only addresses that reach the cache are those of real loads, and those that an excursion's
-  step has just asked for. A line that's in the cache or on its way isn't requested again.
+  real run never uses. A guessed branch makes nothing unknown, so a counter that runs up to a guess
+  can still make an address.
+- An excursion never uses a word that hasn't arrived. That includes the word that's being waited for,
+  and any that the same excursion requested. A guess may still be an earlier copy of such a word.
+- Only real loads and an excursion's requests bring lines into the cache. A line isn't requested again
+  until it's evicted, though that can happen even before it arrives.
 
 **Guessed words**
 - With `--guess-words`, a load's guess is the word that it got when it last really finished, and it has
   none until then. The stalled load takes its guess, and so does any other that gets neither a word
   nor a stored guess. Without the option, an excursion has no guessed word.
-- An unknown calculation has a guess just if each operand is known or has one, and that's what they
-  come to. A stored guess is loaded back as it was.
-- A branch is guessed just if an operand is unknown. It goes as the guesses say, or else by the record
-  of how it last went. Keeping that record is only tested.
+- An unknown calculation has a guess just if each operand is known or guessed. The guess is the result
+  of calculating with those.
+- A guess that's stored at a known address is loaded back as it was.
+- A branch is guessed just if an operand is unknown. If each operand is known or guessed, it goes as
+  they say. That it otherwise goes as it last really did is only tested.
 
 **Counts and pauses**
 - Each early request is counted once, for the load that it's for. It's useful if a real load reads
@@ -253,7 +261,7 @@ Two mistakes get no warning:
 - A provisional store to a known address goes into the scratch store, or else ends the excursion.
 - The scratch store returns the last value put at each address, never holds more than it has room
   for, and refuses only a new address when it's full. Storing to an address again takes no more room.
-- A run allocates no memory once it has started.
+- A run allocates no memory between its first instruction and its last.
 
 **Crashes**
 - No program file crashes `run`, whatever its bytes and the options, from reading the file to
@@ -264,10 +272,11 @@ Two mistakes get no warning:
 - **The way in and out:** that the processor gets the program that's in the file and the options that
   you gave, and that the report prints its answer and its counts. These have example tests, and
   generated programs are written as bytes and read back.
-- **Timing:** the cycles, which line is evicted, which way each branch last went, and where an excursion
-  ends. These and all the report's counts are compared with a slow, plain model of the processor, on
-  random programs and on long runs, with and without `--guess-words`. Without it, they're also checked
-  to be the same however late the clock starts.
+- **Instructions and timing:** what each instruction does, the cycles, which line is evicted, which way
+  each branch last went, and where an excursion ends. Also `needs`, `branches guessed` and
+  `ended by a full scratch store`. These and all the other counts are compared with a slow, plain model
+  of the processor, on random programs and on long runs, with and without `--guess-words`. Without it,
+  they're also checked to be the same however late the clock starts.
 - **Marks:** each row's counts, its slowest lookup and its key are compared with that model too. Random
   programs are run with and without marks, to check that they end the same way and that the report
   only gains a table. The printed columns are added up and compared with the printed totals.

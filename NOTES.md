@@ -1,12 +1,7 @@
 # Notes
 
 ## Open questions about the spec
-1. **May an address that comes from a guessed word be requested?** The ticket for `--guess-words` says
-   that an excursion works with a guess as it would with the word, and doesn't mention addresses.
-   SPEC.md and rule 2 say that an address from an unknown value is never requested, and a guessed word
-   is still not known. So the rule is kept, and such an address is unknown, as it is without the option.
-   A load from it is impossible, even if the line is in the cache, and a store to it is skipped. So
-   guessing doesn't help a linked list, or a list that's found by adding up the lengths before it.
+None.
 
 ## Rules that must always hold
 1. Running ahead never changes my program's answer, its registers or its memory.
@@ -21,14 +16,15 @@
 7. Loading from a label on data gives me the first word that I wrote there, however my code and data
    are ordered, unless I've stored over it.
 8. A source with no label on data keeps its bytes from one version of the assembler to the next.
-9. Every real instruction, cycle and early request is in exactly one row of the table of lookups, so
-   its columns add up to the report's totals.
+9. Every real instruction, cycle, early request and miss during a pause is in exactly one row of the
+   table of lookups, so its columns add up to the report's totals, however the run stops.
 10. Marks only watch: the exit code and everything above the table of lookups are the same without
     them.
 11. The `waited` column adds up to the cycles running ahead, less the instructions.
 12. A guess, right or wrong, never changes my program's answer, its instructions or its cycles when
     only waiting.
-13. Without `--guess-words`, no word is guessed, and every report is as it was before that option.
+13. Without `--guess-words`, no word is guessed, and every report is as it was before that option,
+    apart from the `paused` column of the table of lookups.
 
 ## Other rules that a user would notice
 - Every instruction takes one cycle, and a load first waits for its line. Restoring the registers is
@@ -47,8 +43,9 @@
   with no guess in the scratch store. One that finds a guess there takes that, and not its own.
 - Guesses change the cycles running ahead, so a run that fills the clock may give up at another step.
 - The scratch store holds an excursion's provisional stores.
-- A provisional store to an unknown address is skipped, so a later provisional load may read the old
-  word and waste a request.
+- A load from a guessed address is impossible, even if that line is in the cache.
+- A provisional store to an unknown address is skipped, even if there's a guess at it. So a later
+  provisional load may read the old word and waste a request.
 - An excursion ends early at a halt, at a fault, or at a store that the scratch store has no room
   for. A provisional fault is neither reported nor counted.
 - A calculation with an unknown operand is unknown, even `band r1, r2, 0`. It has a guess just if each

@@ -64,6 +64,7 @@ lookup, in the order of their first marks in the source, and then one for the wo
 | slowest, key | The most cycles that one lookup took when running ahead, and its key. The earliest wins a tie |
 | useful, wasted, impossible | The early requests for loads that an excursion met while it was in this row |
 | across | Those useful ones that an excursion made after meeting any mark, even one on the requesting load |
+| paused | Misses during a pause. Each is in the row that gets that load's wait, so the load's own mark applies first |
 
 A `-` is the speed of a row with no cycles, the slowest and key where no lookup began, or the count
 outside.
@@ -76,15 +77,20 @@ An excursion starts in its load's row and follows the marks that it meets, but b
 lookup. It only meets the stalled load's own mark if it comes round to it again. So a row whose useful
 requests are mostly `across` gains from the work before it, and one with few overlaps its own delays.
 
+**One kind can pause another.** A pause belongs to a load, whichever kinds use that load. If it follows a
+chain for one kind and then scans for another, the chain uses up its patience, and the scan's misses can
+all fall in the pause. The scan then shows a speed of 1.00, as if it couldn't overlap its delays. So if a
+row has many `paused`, run again with `--pause 0`, which shows what the pauses cost it.
+
 examples/catalog.asm builds an index, and then answers 500 queries. Each finds a term by binary search,
 adds up the lengths of that term's books, and reads one count of loans. Its report ends:
 
 ```
-lookup     count  instructions   cycles  only waiting   speed  slowest    key  useful  across  wasted  impossible
-term         500        28,010   33,110       141,210    4.26      453    207   1,084   1,069     171           0
-books        500        21,000  118,801       466,200    3.92      242   1634   3,481      22      37       4,238
-loans        500           500      500        50,500  101.00        1  31522     500     500       0         528
-(outside)      -       285,627  285,627       285,627    1.00        -      -       0       0       0           0
+lookup     count  instructions   cycles  only waiting   speed  slowest    key  useful  across  wasted  impossible  paused
+term         500        28,010   33,110       141,210    4.26      453    207   1,084   1,069     171           0       0
+books        500        21,000  118,801       466,200    3.92      242   1634   3,481      22      37       4,238       0
+loans        500           500      500        50,500  101.00        1  31522     500     500       0         528       0
+(outside)      -       285,627  285,627       285,627    1.00        -      -       0       0       0           0       0
 ```
 
 - **(outside)** is nearly all building the index. It never waits, and takes most of the cycles. That's

@@ -16,6 +16,7 @@ pub data Row {
   count: Int = 0,  // Lookups begun.
   time: Time = Time {},
   slowest: Slowest? = none,
+  paused: Int = 0,  // Real misses that started no excursion.
 
   // These are about the loads that an excursion met while it was in this row.
   requested: Int = 0,
@@ -167,6 +168,9 @@ pub fn Lookups.count_useful(edit self, row: Size, is_across: Bool) {
   @rows[row].useful += 1
   @rows[row].across += Int(is_across)
 }
+
+// A miss during a pause belongs to the work that's under way, as its wait does.
+pub fn Lookups.count_paused(edit self) { @rows[@current].paused += 1 }
 
 // Whether time has only gone forward, and a lookup that's under way has had an instruction.
 pub spec fn Lookups.can_end_by(self, instructions: Int, cycles: Int, baseline_cycles: Int) -> Bool {

@@ -114,3 +114,12 @@ test "a useful request stays in the row that made it, whichever lookup reads its
   expect rows[1] == Row { name: "guessed", requested: 1, useful: 1, across: 1 }
   expect rows[2].count == 1 and rows[2].requested == 0
 }
+
+test "a miss during a pause is in the row that gets its wait, so its load's mark applies first" {
+  (mark, paused) = each(("", [0, 3]), (".done", [3, 0]), (".lookup own, r0", [0, 0, 3]))
+
+  // Two fruitless excursions are followed by three paused misses, and then the run gives up.
+  rows =
+    rows_of(".lookup before, r0\nagain: add r1, r1, r2 + 16\n{mark}\nload r2, [r1]\njump again", 14)
+  expect rows.map(row => row.paused) == paused
+}

@@ -218,10 +218,11 @@ test "a catalog's lookups gain in different ways" with scenarios {
   with_tool(() => {
     printed = report_for(catalog)
     expect line_of(printed, "Running ahead is") == "2.15 times as fast."
-    expect line_of(printed, "term") == "500 28,010 33,110 141,210 4.26 453 207 1,084 1,069 171 0"
-    expect line_of(printed, "books") == "500 21,000 118,801 466,200 3.92 242 1634 3,481 22 37 4,238"
-    expect line_of(printed, "loans") == "500 500 500 50,500 101.00 1 31522 500 500 0 528"
-    expect line_of(printed, "(outside)") == "- 285,627 285,627 285,627 1.00 - - 0 0 0 0"
+    expect line_of(printed, "term") == "500 28,010 33,110 141,210 4.26 453 207 1,084 1,069 171 0 0"
+    expect line_of(printed, "books")
+      == "500 21,000 118,801 466,200 3.92 242 1634 3,481 22 37 4,238 0"
+    expect line_of(printed, "loans") == "500 500 500 50,500 101.00 1 31522 500 500 0 528 0"
+    expect line_of(printed, "(outside)") == "- 285,627 285,627 285,627 1.00 - - 0 0 0 0 0"
   })
 }
 
@@ -229,12 +230,12 @@ test "guessing lengths gains time for one kind of list, and loses it for another
   with_tool(() => {
     printed = report_for(lengths)
     expect line_of(printed, "Running ahead is") == "3.97 times as fast."
-    expect line_of(printed, "spread") == "100 6,920 26,920 151,320 5.62 277 6144 1,244 0 0 0"
-    expect line_of(printed, "packed") == "100 5,776 6,576 15,776 2.40 164 32256 92 92 0 0"
+    expect line_of(printed, "spread") == "100 6,920 26,920 151,320 5.62 277 6144 1,244 0 0 0 0"
+    expect line_of(printed, "packed") == "100 5,776 6,576 15,776 2.40 164 32256 92 92 0 0 0"
 
     guessed = report_for(lengths, "--guess-words")
-    expect line_of(guessed, "spread") == "100 6,920 17,920 151,320 8.44 277 6144 1,334 0 9 0"
-    expect line_of(guessed, "packed") == "100 5,776 10,276 15,776 1.54 164 30976 55 55 0 0"
+    expect line_of(guessed, "spread") == "100 6,920 17,920 151,320 8.44 277 6144 1,334 0 9 0 5"
+    expect line_of(guessed, "packed") == "100 5,776 10,276 15,776 1.54 164 30976 55 55 0 0 0"
   })
 }
 
@@ -387,10 +388,10 @@ test "each kind of lookup has a row, and then the work outside" with scenarios {
      3  r4, [r2 + 16]      3       0       0           0       0       3       0           3  load 1
      4  r2, [r2 + 256]     3       0       0           0       0       3       0           3  load 1
 
-    lookup     count  instructions  cycles  only waiting   speed  slowest  key  useful  across  wasted  impossible
-    book           3             9     209           709    3.39      203    0       5       4       0           6
-    author         3             3       3           303  101.00        1   64       3       3       0           3
-    (outside)      -             8       8             8    1.00        -    -       0       0       0           0
+    lookup     count  instructions  cycles  only waiting   speed  slowest  key  useful  across  wasted  impossible  paused
+    book           3             9     209           709    3.39      203    0       5       4       0           6       0
+    author         3             3       3           303  101.00        1   64       3       3       0           3       0
+    (outside)      -             8       8             8    1.00        -    -       0       0       0           0       0
 
     """
 
@@ -420,10 +421,10 @@ test "a lookup that's under way when the run gives up counts as far as it got" w
      3  r4, [r2 + 16]      2       2       2           2       0       0       0           0
      4  r2, [r2 + 256]     2       2       2           2       0       0       0           0
 
-    lookup     count  instructions  cycles  only waiting  speed  slowest  key  useful  across  wasted  impossible
-    book           3             8      14            14   1.00        6    0       0       0       0           0
-    author         2             2       4             4   1.00        2   64       0       0       0           0
-    (outside)      -             5       5             5   1.00        -    -       0       0       0           0
+    lookup     count  instructions  cycles  only waiting  speed  slowest  key  useful  across  wasted  impossible  paused
+    book           3             8      14            14   1.00        6    0       0       0       0           0       0
+    author         2             2       4             4   1.00        2   64       0       0       0           0       0
+    (outside)      -             5       5             5   1.00        -    -       0       0       0           0       0
 
     """
 
@@ -476,11 +477,11 @@ test "neither a wrong guess nor a fault begins a lookup" with scenarios {
      5  r3, [64]      1       0       2           0       0       1       0           0
      6  r4, [500]     0       0       0           0       0       0       0           0
 
-    lookup     count  instructions  cycles  only waiting  speed  slowest   key  useful  across  wasted  impossible
-    term           2             3     105           203   1.93      102  4000       1       1       0           0
-    guessed        0             0       0             0      -        -     -       0       0       1           1
-    broken         0             0       0             0      -        -     -       0       0       0           0
-    (outside)      -             1       1             1   1.00        -     -       0       0       0           0
+    lookup     count  instructions  cycles  only waiting  speed  slowest   key  useful  across  wasted  impossible  paused
+    term           2             3     105           203   1.93      102  4000       1       1       0           0       0
+    guessed        0             0       0             0      -        -     -       0       0       1           1       0
+    broken         0             0       0             0      -        -     -       0       0       0           0       0
+    (outside)      -             1       1             1   1.00        -     -       0       0       0           0       0
 
     """
 
@@ -492,7 +493,99 @@ test "neither a wrong guess nor a fault begins a lookup" with scenarios {
 
 test "a program whose only mark is .done has the table too" with scenarios {
   with_tool(() => {
-    expect line_of(report_for(".done\nhalt r0"), "(outside)") == "- 1 1 1 1.00 - - 0 0 0 0"
+    expect line_of(report_for(".done\nhalt r0"), "(outside)") == "- 1 1 1 1.00 - - 0 0 0 0 0"
+  })
+}
+
+const shared_load = """
+  ; One load follows 8 links, and then reads 28 lines in a row. That's done 10 times.
+  .memory 16384
+          set r9, 10
+  .lookup chain, r9
+  query:  add r1, r10, 0
+          set r3, 8
+          set r4, 1
+          jump read
+  .lookup scan, r9
+  scan:   add r1, r10, 256
+          set r3, 28
+          set r4, 0
+  read:   load r2, [r1]
+          beq r4, r0, step
+          add r1, r1, r2
+  step:   add r1, r1, 16
+          sub r3, r3, 1
+          bne r3, r0, read
+  .done
+          set r7, 60
+  score:  sub r7, r7, 1
+          bne r7, r0, score
+          bne r4, r0, scan
+          add r10, r10, 1024
+          sub r9, r9, 1
+          bne r9, r0, query
+          halt r9
+  """
+
+test "a kind that another has paused has those misses in its own row" with scenarios {
+  stdout = """
+    Answer: 0
+
+    Instructions            4,422
+    Cycles, running ahead  40,422
+    Cycles, only waiting   40,422
+    Running ahead is 1.00 times as fast.
+
+    Useful early requests              0
+    Wasted early requests              0
+    Impossible early requests        220
+    Excursions                        40
+      ended by a full scratch store    0
+      branches guessed                 0
+    Misses during a pause            320
+
+    at  load      runs  misses  waited  excursions  paused  useful  wasted  impossible  needs
+     8  r2, [r1]   360     360  36,000          40     320       0       0         220  itself
+
+    lookup     count  instructions  cycles  only waiting  speed  slowest  key  useful  across  wasted  impossible  paused
+    chain         10           520   8,520         8,520   1.00      852   10       0       0       0         220      40
+    scan          10         1,430  29,430        29,430   1.00    2,943   10       0       0       0           0     280
+    (outside)      -         2,472   2,472         2,472   1.00        -    -       0       0       0           0       0
+
+    """
+
+  with_tool(() => { expect run_source(shared_load) == CommandResult { stdout } })
+}
+
+test "with no pauses, that kind overlaps its delays" with scenarios {
+  stdout = """
+    Answer: 0
+
+    Instructions            4,422
+    Cycles, running ahead  14,422
+    Cycles, only waiting   40,422
+    Running ahead is 2.80 times as fast.
+
+    Useful early requests            260
+    Wasted early requests              0
+    Impossible early requests        280
+    Excursions                       100
+      ended by a full scratch store    0
+      branches guessed                 0
+    Misses during a pause              0
+
+    at  load      runs  misses  waited  excursions  paused  useful  wasted  impossible  needs
+     8  r2, [r1]   360     100  10,000         100       0     260       0         280  itself
+
+    lookup     count  instructions  cycles  only waiting  speed  slowest  key  useful  across  wasted  impossible  paused
+    chain         10           520   8,520         8,520   1.00      852   10       0       0       0         280       0
+    scan          10         1,430   3,430        29,430   8.58      343   10     260       0       0           0       0
+    (outside)      -         2,472   2,472         2,472   1.00        -    -       0       0       0           0       0
+
+    """
+
+  with_tool(() => {
+    expect run_source(shared_load, "--pause 0") == CommandResult { stdout }
   })
 }
 
@@ -620,9 +713,9 @@ test "a guess is calculated with, stored and loaded back, even if it's wrong" wi
      6  r4, [1000]        2       1     100           1       0       0       0           0
     10  r5, [r2 + r6]     5       1     100           1       0       4       3           0
 
-    lookup     count  instructions  cycles  only waiting  speed  slowest  key  useful  across  wasted  impossible
-    list           2            30     430           830   1.93      321    0       4       0       3           0
-    (outside)      -           252     252           252   1.00        -    -       0       0       0           0
+    lookup     count  instructions  cycles  only waiting  speed  slowest  key  useful  across  wasted  impossible  paused
+    list           2            30     430           830   1.93      321    0       4       0       3           0       0
+    (outside)      -           252     252           252   1.00        -    -       0       0       0           0       0
 
     """
 
@@ -653,9 +746,9 @@ test "a stored guess needs room in the scratch store" with scenarios {
      6  r4, [1000]        2       1     100           1       0       0       0           0
     10  r5, [r2 + r6]     5       2     200           2       0       3       0           0
 
-    lookup     count  instructions  cycles  only waiting  speed  slowest  key  useful  across  wasted  impossible
-    list           2            30     530           830   1.57      321    0       3       0       0           0
-    (outside)      -           252     252           252   1.00        -    -       0       0       0           0
+    lookup     count  instructions  cycles  only waiting  speed  slowest  key  useful  across  wasted  impossible  paused
+    list           2            30     530           830   1.57      321    0       3       0       0           0       0
+    (outside)      -           252     252           252   1.00        -    -       0       0       0           0       0
 
     """
 

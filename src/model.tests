@@ -34,7 +34,13 @@ pub type Fate = useful_within | useful_across | wasted | impossible
 const outside = "(outside)"
 
 // One lookup, or a stretch of work outside any.
-pub data Stretch { kind: Text, key: Word = 0, instructions: Int = 0, cycles: Int = 0 }
+pub data Stretch {
+  kind: Text,
+  key: Word = 0,
+  instructions: Int = 0,
+  cycles: Int = 0,
+  paused: Int = 0,
+}
 
 pub type Model {
   code: List<Instruction>,
@@ -139,6 +145,7 @@ fn Model.real_step(edit self) -> Ending? {
   if @marked() is some(begun) { @stretches.push(begun) }
 
   started = @cycles
+  paused_before = @tallies[at].paused
   if current.operation is :load { @wait_for(Int(value) / 16) }
   @tallies[at].waited += @cycles - started
 
@@ -146,6 +153,7 @@ fn Model.real_step(edit self) -> Ending? {
   edit stretch = @stretches[@stretches.size - 1]
   stretch.instructions += 1
   stretch.cycles += @cycles - started
+  stretch.paused += @tallies[at].paused - paused_before
 
   @position += 1
   match current.operation {

@@ -30,7 +30,7 @@ pub type Processor {
   guesses: List<Word?>,  // The word that each load last really got, if words are guessed.
   pub readonly counts: Counts,
 
-  pub readonly lookups: Lookups,  // It's only told of early requests if the program has marks.
+  pub readonly lookups: Lookups,  // It's only told of requests and pauses if there are marks.
 }
   claim @throttles.size == @counts.loads.size == @last_taken.size == @guesses.size
   claim @throttles.size <= u32.max_value() and @lookups.rows.size <= 1 + u32.max_value()
@@ -399,6 +399,7 @@ inline fn Processor.time_load(
     }
   } else {
     @counts.loads[position].paused += 1
+    if has_marks { @lookups.count_paused() }
   }
 }
 

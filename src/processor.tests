@@ -192,6 +192,7 @@ fn modeled_row(kind: Str, ahead: Model, waiting: Model) -> Row {
       baseline_cycles: waiting.stretches.filter(one => one.kind == kind).sum(one => one.cycles),
     },
     slowest: slowest.map(one => Slowest { cycles: one.cycles, key: one.key }),
+    paused: own.sum(stretch => stretch.paused),
     requested: count_fates(ahead, kind, [:useful_within, :useful_across, :wasted]),
     useful: count_fates(ahead, kind, [:useful_within, :useful_across]),
     across: count_fates(ahead, kind, [:useful_across]),
@@ -378,4 +379,21 @@ test "a run stops when its clock is full, and doesn't overflow it" {
   passes = processor.lookups.rows[1]
   expect passes.count == 2
   expect passes.time == Time { instructions: 18, cycles: 8_000_018, baseline_cycles: 8_000_018 }
+}
+
+test "a miss during a pause is in its row, even if it fills the clock" {
+  program = assembler.assemble("""
+    .memory 99
+    .lookup link, r1
+    again: load r2, [r1]
+    add r1, r1, r2 + 16
+    jump again
+    """)
+  var state = Machine.new(program)
+  var processor = Processor.new(small, program.code.size, program.marks)
+  processor.counts.waited = max_waited - 3 * small.latency
+
+  expect processor.run(edit state, program.code, 1000) == :out_of_steps
+  expect processor.counts.is_clock_full() and processor.counts.loads[0].misses == 4
+  expect processor.counts.loads[0].paused == 2 and processor.lookups.rows[1].paused == 2
 }

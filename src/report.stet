@@ -31,6 +31,7 @@ table LookupColumn | heading: Str {
   across           | "across"
   wasted           | "wasted"
   impossible       | "impossible"
+  paused           | "paused"
 }
 
 pub fn render(code: [Instruction], measured: Counts, by_kind: Lookups) -> Text {
@@ -148,6 +149,7 @@ fn lookup_line(row: Row, is_outside: Bool) -> List<Text> {
     :across => row.across.with_commas()
     :wasted => row.wasted().with_commas()
     :impossible => row.impossible.with_commas()
+    :paused => row.paused.with_commas()
   })
 }
 

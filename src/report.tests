@@ -78,12 +78,13 @@ test "a kind's counts have commas, but its speed and its key don't" {
     useful: 7000,
     across: 6000,
     impossible: 8000,
+    paused: 10_000,
   }
 
   expect lookup_table([Row { name: "(outside)" }, title]) == """
-    lookup     count  instructions  cycles  only waiting    speed  slowest         key  useful  across  wasted  impossible
-    title      1,001         2,002   3,000     4,000,000  1333.33    1,005  4294967295   7,000   6,000   9,000       8,000
-    (outside)      -             0       0             0        -        -           -       0       0       0           0
+    lookup     count  instructions  cycles  only waiting    speed  slowest         key  useful  across  wasted  impossible  paused
+    title      1,001         2,002   3,000     4,000,000  1333.33    1,005  4294967295   7,000   6,000   9,000       8,000  10,000
+    (outside)      -             0       0             0        -        -           -       0       0       0           0       0
 
     """
 }
@@ -148,6 +149,7 @@ test "the tables' columns add up to the report's totals" (seed: u32) {
     ("useful", "Useful early requests"),
     ("wasted", "Wasted early requests"),
     ("impossible", "Impossible early requests"),
+    ("paused", "Misses during a pause"),
   ] {
     expect column_total(sections[3], heading) == figure(printed, label)
   }

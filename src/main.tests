@@ -153,6 +153,27 @@ test "a mark that's wrong is refused, with its line" with scenarios {
   })
 }
 
+test "a jump or a branch to a label on data is refused, with its line" with scenarios {
+  (text, line_number) = each(
+    (
+      ".memory 16\n.words 1, 2\nset r1, 7\njump done\nset r1, 99\ndone:\ntable: .words 5\nhalt r1\n",
+      4,
+    ),
+    (
+      ".memory 16\ntable: .words 5\nload r1, [table]\nadd r1, r1, 1\nblt r1, r0, table + 1\nhalt r1\n",
+      5,
+    ),
+  )
+
+  message = "a label in this target names data, and not an instruction"
+  with_tool(() => {
+    write_file("jump.asm", text)
+    expect run_command("assemble jump.asm -o answer")
+      == refusal(2, "jump.asm:{line_number}: {message}")
+    expect read_file_bytes("answer") == answer
+  })
+}
+
 test "a crash never leaves part of a byte program" with scenarios {
   with_tool(() => check_all_or_nothing("assemble source -o notes"))
 }

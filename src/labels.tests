@@ -122,12 +122,35 @@ fn program_of(lines: [Line]) -> Program {
   Program { code, memory_size, words, marks }
 }
 
-test "a label is the place of the line that it names, wherever it's used" (drawn: Lines) {
-  lines = made_valid(drawn)
+fn refused_line(source: Str) -> Int? {
+  _ = assemble(source) catch mistake { return mistake.line_number }
+  none
+}
+
+// A defined name is a plain number, even if it comes from a label on data.
+fn jumps_to_data(lines: [Line], at: Int) -> Bool {
+  if lines[at].body is not :jump { return false }
+  some(:label(i)) = used_name(lines, at, 0) else return false
+  named = lines[i..].first_where(line => line.is_instruction() or line.body is :words(_))
+  named?.body is some(:words(_))
+}
+
+test "a label is the place of the line that it names, but a jump can't use one on data" (
+  drawn: Lines,
+) {
+  var lines = made_valid(drawn)
+
+  // Each jump to data is refused in turn, and gives way to another use of the same label.
+  for at in 0..lines.size {
+    if not jumps_to_data(lines, at) { continue }
+    expect refused_line(source_of(lines)) == at + 1
+    lines[at].body = :set
+  }
+
   expect assemble(source_of(lines)) == program_of(lines)
 }
 
-// The next test knows nothing of addresses or positions. It only runs the program.
+// The next tests know nothing of addresses or positions. They only run the program.
 type Words = List<Word> where it.size <= 8
 type Piece = instruction | unnamed(Words) | named(first: Word, rest: Words, gap: Gap)
 type Pieces = List<Piece> where it.size <= 12
@@ -162,5 +185,24 @@ test "a load from a label gives the first word that was written there" (pieces: 
     texts.insert(Int(place) % (texts.size + 1), "load r1, [data{at}]\nhalt r1")
     assembled = assemble(".memory 128\n" + texts.join("\n"))
     expect plain_run(Machine.new(assembled), assembled.code, 99).0 == :halted(first)
+  }
+}
+
+test "a branch to a label goes on from where that was written, or is refused" (pieces: Pieces) {
+  taken = each("jump", "beq r0, r0,", "bne r0, r1,", "blt r0, r1,", "bge r1, r0,")
+  (before, after) = each(("", ""), ("", " + 0"), ("start+", ""), ("1 + ", " + -1"))
+  body = List.filled_by(pieces.size, i => piece_text(i, pieces[i])).join("\n")
+  for at, piece in pieces {
+    if piece is :unnamed(_) { continue }
+    label = if piece is :instruction { "code{at}" } else { "data{at}" }
+    source = ".memory 128\nstart: set r1, 1\n{taken} {before}{label}{after}\n{body}\nhalt r2"
+    if refused_line(source) is some(line_number) {
+      expect line_number == 3 and piece is not :instruction
+      continue
+    }
+
+    assembled = assemble(source)
+    additions_below = Word(pieces[at..].count(below => below is :instruction))
+    expect plain_run(Machine.new(assembled), assembled.code, 99).0 == :halted(additions_below)
   }
 }

@@ -15,7 +15,8 @@ None.
 6. No program file, however damaged, crashes the emulator.
 7. Loading from a label on data gives me the first word that I wrote there, however my code and data
    are ordered, unless I've stored over it.
-8. A source with no label on data keeps its bytes from one version of the assembler to the next.
+8. A source keeps its bytes from one version of the assembler to the next. The only exception is a
+   source with a branch or jump to a label on data, which is refused.
 9. Every real instruction, cycle, early request and miss during a pause is in exactly one row of the
    table of lookups, so its columns add up to the report's totals, however the run stops.
 10. Marks only watch: the exit code and everything above the table of lookups are the same without

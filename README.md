@@ -180,6 +180,10 @@ a `name = …` line below the label.
     load r2, [r1 + lengths]
     halt r2                          ; The answer is 300.
 
+`assemble` refuses a branch or jump whose target has a label on data in it, alone or in a sum, even if
+it would never run. **A name from a `name = …` line is a plain number, and isn't checked.** So after
+`again = lengths`, `jump again` is accepted, and goes to instruction 2.
+
 A mark takes no position and no cycle. It needs an instruction below it, and an instruction can have
 only one. A kind's name is spelled like a label's, but never clashes with one, and several marks may
 name one kind.
@@ -287,6 +291,7 @@ figure for cycles or speed is proved to be right.
   programs are run with and without marks, to check that they end the same way and that the report
   only gains a table. The printed columns are added up and compared with the printed totals.
 - **Labels:** what each stands for, and which instruction each mark is on, is compared with a plain
-  model too, on generated sources. Others are run to check that a load from a label gives its first word.
+  model too, on generated sources. Others are run to check that a load from a label gives its first word,
+  and that a branch to a label goes on from there, or is refused if that names data.
 - **The rest** of the assembler has example tests, which include the exact bytes of every operation.
   Its indexes and counters are checked as it runs.

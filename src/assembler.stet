@@ -18,11 +18,14 @@ pub table Problem   | message: LogLine {
   too_much_data     | "the data doesn't fit in the .memory that was given above it"
   second_mark       | "the next instruction already has a mark"
   nothing_to_mark   | "there is no instruction below this mark"
+  branch_to_data    | "a label in this target names data, and not an instruction"
 }
 
 pub data Mistake { line_number: Int, problem: Problem }
 
-type Names = Map<Text, Word>
+// What a name stands for.
+type Value { number: Word, is_data_label: Bool = false }
+type Names = Map<Text, Value>
 
 // An instruction or a directive, without its label and comment.
 type Statement { line_number: Int, verb: Str, operands: List<Str> }
@@ -38,7 +41,7 @@ type Outline {
 
   // What a label can stand for, in the source's order: each instruction's position, the address at
   // which each `.words` line begins, and lastly the position past the code.
-  places: List<Word> = [],
+  places: List<Value> = [],
   code_size: Size = 0,
 }
 
@@ -80,17 +83,17 @@ fn Outline.parse(source: Str) -> Outline {
 
     statement = Statement.parse(line_number, text)
     if statement.verb == ".words" {
-      outline.places.push(address)
+      outline.places.push(Value { number: address, is_data_label: true })
       address += Word(statement.operands.size)
     } else if not text.starts_with(".") {
-      outline.places.push(position)
+      outline.places.push(Value { number: position })
       position += 1
     }
 
     outline.statements.push(statement)
   }
 
-  outline.places.push(position)
+  outline.places.push(Value { number: position })
   outline.code_size = position
   outline
 }
@@ -108,14 +111,14 @@ fn Outline.add_definition(edit self, line_number: Int, take line: Str) -> Str {
   rest.trim()
 }
 
-fn Outline.value_of(self, meaning: Meaning, names: Names) -> Word {
+fn Outline.value_of(self, meaning: Meaning, names: Names) -> Value {
   match meaning {
-    :constant(text) => parse_constant(text, names)
+    :constant(text) => Value { number: parse_constant(text, names) }
     :place(index) => @places[index]
   }
 }
 
-fn define(edit names: Names, name: Str, value: Word) {
+fn define(edit names: Names, name: Str, value: Value) {
   if not is_name(name) { fail Problem.bad_name }
   if names.has(name) { fail Problem.repeated_name }
   names[name] = value
@@ -223,7 +226,7 @@ fn parse_instruction(operation: Operation, operands: [Str], names: Names) -> Ins
         operation,
         left: parse_register(left),
         right: parse_register(right),
-        constant: parse_constant(target, names),
+        constant: parse_target(target, names),
       }
     }
     :halt => {
@@ -240,7 +243,7 @@ fn parse_sum(text: Str, names: Names, max_registers: Int) -> Sum {
     if register_number(term) is not none {
       sum.registers.push(parse_register(term))
     } else {
-      sum.constant = sum.constant +% (names.get(term) else parse_number(term))
+      sum.constant = sum.constant +% (names.get(term)?.number else parse_number(term))
     }
   }
 
@@ -253,6 +256,16 @@ fn Sum.register(self, index: Int) -> Register { @registers.get(index) else 0 }
 
 fn parse_constant(text: Str, names: Names) -> Word {
   parse_sum(text, names, max_registers: 0).constant
+}
+
+// A label on data is an address, so as a position it would lead to some unrelated instruction.
+fn parse_target(text: Str, names: Names) -> Word {
+  position = parse_constant(text, names)
+  if text.split('+').any(term => names.get(term.trim()) is some(value) and value.is_data_label) {
+    fail Problem.branch_to_data
+  }
+
+  position
 }
 
 // A negative number is stored in two's complement.

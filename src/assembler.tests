@@ -69,6 +69,16 @@ test mistake_in {
   "fly r1\n2nd: .words"                      => (2, :bad_name)
 }
 
+fn mistake_in_target(source: Str) -> (Int, Problem)? { mistake_in(source) }
+
+test mistake_in_target {
+  "halt r0\nbne r0, r0, end\nend: .words" => (2, :branch_to_data)
+  "a: .done\n.words\njump a"              => (3, :branch_to_data)
+  "a: .words\njump a + nowhere"           => (2, :not_a_constant)
+  "a: .words\nb = a\njump b + 1"          => none
+  "jump end\n.words\nend:"                => none
+}
+
 test "a mark is on the next instruction, and changes nothing else" {
   source = """
     title = 1

@@ -174,6 +174,20 @@ test "a jump or a branch to a label on data is refused, with its line" with scen
   })
 }
 
+test "a CR in the middle of a line is refused, with its line" with scenarios {
+  (text, line_number) = each(
+    (".memory 16\nset r1, 40 ; start\radd r1, r1, 2\nhalt r1\n", 2),
+    ("; Only CRs end these lines.\rset r1, 42\rhalt r1\r", 1),
+  )
+
+  message = "this line has a CR in the middle, but lines end with LF or CR LF"
+  with_tool(() => {
+    write_file("cr.asm", text)
+    expect run_command("assemble cr.asm -o answer") == refusal(2, "cr.asm:{line_number}: {message}")
+    expect read_file_bytes("answer") == answer
+  })
+}
+
 test "a crash never leaves part of a byte program" with scenarios {
   with_tool(() => check_all_or_nothing("assemble source -o notes"))
 }

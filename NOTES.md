@@ -15,8 +15,8 @@ None.
 6. No program file, however damaged, crashes the emulator.
 7. Loading from a label on data gives me the first word that I wrote there, however my code and data
    are ordered, unless I've stored over it.
-8. A source keeps its bytes from one version of the assembler to the next. The only exception is a
-   source with a branch or jump to a label on data, which is refused.
+8. A source keeps its bytes from one version of the assembler to the next. The only exceptions are two
+   kinds that are refused: one with a branch or jump to a label on data, and one with a CR inside a line.
 9. Every real instruction, cycle, early request and miss during a pause is in exactly one row of the
    table of lookups, so its columns add up to the report's totals, however the run stops.
 10. Marks only watch: the exit code and everything above the table of lookups are the same without
@@ -59,6 +59,8 @@ None.
 - A program that writes to r0 is refused. An instruction that faults isn't counted.
 - A label can be used before it's defined, except in a `name = …` line, which sees only earlier names.
 - A source is UTF-8, even in its comments. A line has at most one label, and a `name = …` line has none.
+- White space in a source is spaces, tabs, form feeds and CRs. Anything else, even a no-break space or a
+  bare `;`, is more than white space beside a CR. A byte-order mark at the start is ignored.
 - Each number in a constant has to fit in 32 bits, but their sum wraps, even in `.memory`.
 - A mark passes over `.words` lines to reach its instruction, even though a label on the mark's line
   stops at them.

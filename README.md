@@ -160,6 +160,9 @@ counts words. Arithmetic wraps, comparisons are unsigned, and a shift's count is
 | | `.done` | Marks the next instruction: work outside any lookup begins there |
 | | `label:`, `name = 0x10`, `; comment` | A constant is a sum of numbers and names, such as `name + -1` |
 
+Lines end with LF or CR LF. `assemble` refuses a line that has a CR with more than white space on both
+sides of it, even in a comment. It names the first such line, ahead of any other mistake in a line.
+
 A label names the first instruction or `.words` line that's on its own line or below it. Blank lines,
 comments, other labels, `name = …` lines, marks and `.memory` are passed over.
 
@@ -199,11 +202,8 @@ three numbers and then its kind's name, with no padding. The numbers are its ins
 its key's register and the name's length in bytes. For `.done`, the last two are 0. The words still
 come last, so `cat` still works.
 
-Two mistakes get no warning:
-- **A byte program that's cut short between two data words** still runs, with zeros for the words
-  that it lost, and so may give another answer.
-- **A lone CR doesn't end a line** of source. Only LF and CR LF do. So a comment hides whatever
-  follows a lone CR, and a source with only CRs that begins with a comment is an empty program.
+**A byte program that's cut short between two data words** gets no warning. It still runs, with zeros
+for the words that it lost, and so may give another answer.
 
 ## What's proved
 These rules are proved of the emulated processor. They rest on things that are
@@ -293,5 +293,7 @@ figure for cycles or speed is proved to be right.
 - **Labels:** what each stands for, and which instruction each mark is on, is compared with a plain
   model too, on generated sources. Others are run to check that a load from a label gives its first word,
   and that a branch to a label goes on from there, or is refused if that names data.
+- **Line ends:** generated sources with CRs anywhere check which line is refused, and that a CR hides
+  nothing in one that's accepted.
 - **The rest** of the assembler has example tests, which include the exact bytes of every operation.
   Its indexes and counters are checked as it runs.

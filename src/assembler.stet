@@ -19,6 +19,7 @@ pub table Problem   | message: LogLine {
   second_mark       | "the next instruction already has a mark"
   nothing_to_mark   | "there is no instruction below this mark"
   branch_to_data    | "a label in this target names data, and not an instruction"
+  cr_inside_line    | "this line has a CR in the middle, but lines end with LF or CR LF"
 }
 
 pub data Mistake { line_number: Int, problem: Problem }
@@ -73,11 +74,14 @@ pub fn assemble(source: Str) -> Program {
   }
 }
 
-// Refuses nothing, so that mistakes are reported in the order that `assemble` meets them.
+// Refuses only a CR inside a line, since what that hides could be the cause of any other mistake.
+// The rest are reported in the order that `assemble` meets them.
 fn Outline.parse(source: Str) -> Outline {
   var outline = Outline {}, position: Word = 0, address: Word = 0
   for index, line in source.lines() {
     line_number = index + 1
+    if line.trim().has('\r') { fail Mistake { line_number, problem: :cr_inside_line } }
+
     text = outline.add_definition(line_number, line.cut(';').0.trim())
     if text.is_empty() { continue }
 

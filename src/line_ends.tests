@@ -1,5 +1,6 @@
 // Tests where lines end, on generated sources that have CRs anywhere.
-import ./assembler { assemble }
+import ./assembler { Mistake, assemble }
+import ./program { Program }
 
 table Piece   | text: Str {
   instruction | "add r1, r1, 2"
@@ -23,4 +24,50 @@ test "an accepted source means what's shown by an editor that breaks lines at CR
   source = source_of(pieces)
   assembled = assemble(source) catch _ { return }
   expect assembled == assemble(source.replace("\r", "\n"))
+}
+
+type Outcome = accepted(Program) | refused(Mistake)
+
+fn outcome(source: Str) -> Outcome {
+  :accepted(assemble(source) catch mistake { return :refused(mistake) })
+}
+
+fn refused_for_cr(line_number: Int) -> Outcome {
+  :refused(Mistake { line_number, problem: :cr_inside_line })
+}
+
+// The first line that has text, then a CR, and then more text.
+fn first_broken_line(pieces: [Piece]) -> Int? {
+  var line_number = 2, has_text = false, has_cr_after_text = false
+  for piece in pieces {
+    match piece {
+      :instruction | :words | :comment if has_cr_after_text => return line_number
+      :instruction | :words | :comment => has_text = true
+      :space | :tab | :form_feed => {}
+      :cr => has_cr_after_text = has_text
+      :lf | :cr_lf => {
+        line_number += 1
+        (has_text, has_cr_after_text) = (false, false)
+      }
+    }
+  }
+
+  none
+}
+
+test "the first CR inside a line is refused, and any other CR is a space" (pieces: Pieces) {
+  source = source_of(pieces)
+  expect outcome(source) == match first_broken_line(pieces) {
+    some(line_number) => refused_for_cr(line_number)
+    none => outcome(source.replace("\r", " "))
+  }
+}
+
+test "a CR inside a line is named ahead of any other mistake" {
+  mistaken = each("2nd: halt r0", "a = b", "fly r1", "jump hidden")
+  expect outcome("{mistaken}\n;\rhidden: halt r0\nhalt\rr0") == refused_for_cr(2)
+}
+
+test "a byte-order mark isn't text before a CR" {
+  expect assemble("\u{feff}\rhalt r0") == assemble("halt r0")
 }

@@ -89,6 +89,39 @@ test "a kind's counts have commas, but its speed and its key don't" {
     """
 }
 
+type Cycles = Int where it >= 1
+
+// Checks the speed above the tables, and those in both kinds of row.
+fn expect_nearest_speeds(cycles: Cycles, baseline_cycles: Cycles) {
+  above = timing(Counts { ..Counts.new(0), waited: cycles, baseline_waited: baseline_cycles })
+  row = Row { name: "kind", time: Time { cycles, baseline_cycles } }
+  var speeds = lookup_table([row, row]).lines()[1..].map(line => "{cells_of(line)[5]}")
+  speeds.push(above.lines()[3].trim_prefix("Running ahead is ").trim_suffix(" times as fast."))
+
+  for printed in speeds {
+    (whole, some(decimals)) = printed.cut('.') else panic("no point in {printed}")
+    expect decimals.size == 2
+
+    // It's at most half a hundredth too high, and less than that too low.
+    hundredths = i128(number_in(whole)) * 100 + number_in(decimals)
+    excess = hundredths * cycles - i128(baseline_cycles) * 100
+    expect -cycles < 2 * excess <= cycles
+  }
+}
+
+test "every speed is the nearest hundredth" (cycles: Cycles, baseline_cycles: Cycles) {
+  expect_nearest_speeds(cycles, baseline_cycles)
+}
+
+test "so is one at a tie, or a cycle to either side of it" (hundredths: u16) {
+  scale = each(2, 20, 1_000_003, 1 << 45)
+  expect_nearest_speeds(200 * scale, (2 * Int(hundredths) + 1) * scale + each(-1, 0, 1))
+}
+
+test "so are those of the shortest and longest runs" {
+  expect_nearest_speeds(each(1, 3, Int.max_value()), each(1, 2, Int.max_value()))
+}
+
 // The rest of these tests read only what's printed, for random programs that were saved as bytes.
 fn outcome(original: Program, settings: Settings, max_steps: Size) -> (Ending, Text) {
   loaded = Program.decode(original.encode())

@@ -25,7 +25,7 @@ None.
 12. A guess, right or wrong, never changes my program's answer, its instructions or its cycles when
     only waiting.
 13. Without `--guess-words`, no word is guessed, and every report is as it was before that option,
-    apart from the `paused` column of the table of lookups.
+    apart from the `paused` column of the table of lookups and the rounding of speeds.
 
 ## Other rules that a user would notice
 - Every instruction takes one cycle, and a load first waits for its line. Restoring the registers is

@@ -39,6 +39,9 @@ at  load              runs  misses  waited  excursions  paused  useful  wasted  
 | lengths.asm | Lists that begin with their length | 3.97x | See [Guessing a missing word](#guessing-a-missing-word) |
 
 ## Reading the report
+A speed is the cycles when only waiting, divided by the cycles when running ahead. Every speed is that
+exact quotient rounded to two decimals, and a tie goes up.
+
 The table has a row for each load, and `at` is its position in the code, counting from 0.
 
 | Column | It counts |
@@ -290,6 +293,7 @@ figure for cycles or speed is proved to be right.
 - **Marks:** each row's counts, its slowest lookup and its key are compared with that model too. Random
   programs are run with and without marks, to check that they end the same way and that the report
   only gains a table. The printed columns are added up and compared with the printed totals.
+- **Speeds:** the printed ones are checked against the exact quotient, for generated cycles and at ties.
 - **Labels:** what each stands for, and which instruction each mark is on, is compared with a plain
   model too, on generated sources. Others are run to check that a load from a label gives its first word,
   and that a branch to a label goes on from there, or is refused if that names data.

@@ -58,8 +58,10 @@ fn timing(measured: Counts) -> Text {
   text
 }
 
+// Returns none if there are no cycles. It uses integers, as a float can fall either side of a tie.
 fn speed(cycles: Int, baseline_cycles: Int) -> Text? {
-  if cycles > 0 { (F64(baseline_cycles) / F64(cycles)).to_fixed(2) } else { none }
+  hundredths = try (i128(baseline_cycles) * 100).div_round(cycles, :half_up)
+  "{hundredths / 100}.{Int(hundredths % 100).zero_pad(2)}"
 }
 
 fn totals(measured: Counts) -> Text {

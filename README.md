@@ -264,7 +264,7 @@ figure for cycles or speed is proved to be right.
   the load that waited, and for no other.
 - However a run stops, the rows of the table of lookups add up to its instructions, its cycles and its
   cycles when only waiting. With any mark, they also add up to its useful, wasted and impossible
-  requests. Which row gets each is only tested.
+  requests, and to its misses during a pause. Which row gets each is only tested.
 - No count in a row is negative. A row has no more lookups than instructions, and no more `across`
   than `useful`.
 - Marks never change the answer or fault, the registers or memory, since what's proved of the answer

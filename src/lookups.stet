@@ -36,6 +36,7 @@ pub spec fn Row.is_in_range(self) -> Bool {
     and 0 <= @time.instructions
     and 0 <= @time.cycles
     and 0 <= @time.baseline_cycles
+    and 0 <= @paused
     and 0 <= @across <= @useful <= @requested
     and 0 <= @impossible
 }
@@ -76,7 +77,7 @@ pub fn Lookups.new(marks: [Mark], code_size: Size) -> Lookups {
   claim result.rows.size <= 1 + marks.size
   claim result.can_end_at(Time {})
   claim every row in result.rows {
-    row.requested == 0 and row.useful == 0 and row.impossible == 0
+    row.requested == 0 and row.useful == 0 and row.impossible == 0 and row.paused == 0
   }
 
   var entries = List<Entry?>(), rows: List<Row> = [Row { name: "(outside)" }]
@@ -108,7 +109,7 @@ pub fn Lookups.begin(edit self, row: Size, key: Word, now: Time) {
   proved require row < @rows.size and @can_end_at(now) and now.instructions < Int.max_value()
 
   claim never panics
-  claim @began == now and @has_requests_of(old self)
+  claim @began == now and @has_counts_of(old self)
 
   @end(now)
   @current = row
@@ -121,7 +122,7 @@ pub fn Lookups.end(edit self, now: Time) {
   proved require @can_end_at(now)
 
   claim never panics
-  claim @began == now and @current == outside and @has_requests_of(old self)
+  claim @began == now and @current == outside and @has_counts_of(old self)
 
   edit row = @rows[@current]
   cycles = now.cycles - @began.cycles
@@ -138,7 +139,7 @@ pub fn Lookups.end(edit self, now: Time) {
 }
 
 pub fn Lookups.count_request(edit self, row: Size) {
-  claim @has_gained(old self, requested: 1, useful: 0, impossible: 0)
+  claim @has_gained(old self, requested: 1, useful: 0, impossible: 0, paused: 0)
   claim every at, tally in @rows {
     tally.requested - tally.useful
       == (old @rows)[at].requested - (old @rows)[at].useful + Int(at == row)
@@ -150,7 +151,7 @@ pub fn Lookups.count_request(edit self, row: Size) {
 }
 
 pub fn Lookups.count_impossible(edit self, row: Size) {
-  claim @has_gained(old self, requested: 0, useful: 0, impossible: 1)
+  claim @has_gained(old self, requested: 0, useful: 0, impossible: 1, paused: 0)
   claim every at, tally in @rows {
     tally.requested - tally.useful == (old @rows)[at].requested - (old @rows)[at].useful
   }
@@ -163,14 +164,18 @@ pub fn Lookups.count_impossible(edit self, row: Size) {
 pub fn Lookups.count_useful(edit self, row: Size, is_across: Bool) {
   proved require row < @rows.size and @rows[row].useful < @rows[row].requested
 
-  claim @has_gained(old self, requested: 0, useful: 1, impossible: 0)
+  claim @has_gained(old self, requested: 0, useful: 1, impossible: 0, paused: 0)
 
   @rows[row].useful += 1
   @rows[row].across += Int(is_across)
 }
 
 // A miss during a pause belongs to the work that's under way, as its wait does.
-pub fn Lookups.count_paused(edit self) { @rows[@current].paused += 1 }
+pub fn Lookups.count_paused(edit self) {
+  claim @has_gained(old self, requested: 0, useful: 0, impossible: 0, paused: 1)
+
+  @rows[@current].paused += 1
+}
 
 // Whether time has only gone forward, and a lookup that's under way has had an instruction.
 pub spec fn Lookups.can_end_by(self, instructions: Int, cycles: Int, baseline_cycles: Int) -> Bool {
@@ -183,11 +188,12 @@ pub spec fn Lookups.can_end_at(self, now: Time) -> Bool {
   @can_end_by(now.instructions, now.cycles, now.baseline_cycles)
 }
 
-// Whether the rows have the same early requests in all as the loads do.
-pub spec fn Lookups.has_shared_out_requests(self, loads: [LoadCounts]) -> Bool {
+// Whether the rows have the same early requests and paused misses in all as the loads do.
+pub spec fn Lookups.has_shared_out_counts(self, loads: [LoadCounts]) -> Bool {
   @rows.sum(row => row.requested) == loads.sum(load => load.requested)
     and @rows.sum(row => row.useful) == loads.sum(load => load.useful)
     and @rows.sum(row => row.impossible) == loads.sum(load => load.impossible)
+    and @rows.sum(row => row.paused) == loads.sum(load => load.paused)
 }
 
 // Whether no real work has begun or ended since then.
@@ -195,23 +201,25 @@ pub spec fn Lookups.is_in_same_work(self, earlier: Lookups) -> Bool {
   @began == earlier.began and @current == earlier.current and @has_marks() == earlier.has_marks()
 }
 
-spec fn Lookups.has_requests_of(self, earlier: Lookups) -> Bool {
+spec fn Lookups.has_counts_of(self, earlier: Lookups) -> Bool {
   @rows.size == earlier.rows.size
-    and @has_gained(earlier, requested: 0, useful: 0, impossible: 0)
+    and @has_gained(earlier, requested: 0, useful: 0, impossible: 0, paused: 0)
     and every at, row in @rows {
       row.requested == earlier.rows[at].requested and row.useful == earlier.rows[at].useful
     }
 }
 
-// Whether the rows have just this many more early requests in all.
+// Whether the rows have just this many more early requests and paused misses in all.
 spec fn Lookups.has_gained(
   self,
   earlier: Lookups,
   requested: Int,
   useful: Int,
   impossible: Int,
+  paused: Int,
 ) -> Bool {
   @rows.sum(row => row.requested) == earlier.rows.sum(row => row.requested) + requested
     and @rows.sum(row => row.useful) == earlier.rows.sum(row => row.useful) + useful
     and @rows.sum(row => row.impossible) == earlier.rows.sum(row => row.impossible) + impossible
+    and @rows.sum(row => row.paused) == earlier.rows.sum(row => row.paused) + paused
 }

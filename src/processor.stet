@@ -51,8 +51,9 @@ pub type Processor {
     0 <= load.useful <= load.requested and load.wasted() >= @cache.unread(position)
   }
 
-  // Each early request is in exactly one row of the table of lookups, and is useful at most once.
-  claim if @lookups.has_marks() { @lookups.has_shared_out_requests(@counts.loads) }
+  // Each early request and each miss during a pause is in exactly one row of the table of lookups.
+  // A request is useful at most once.
+  claim if @lookups.has_marks() { @lookups.has_shared_out_counts(@counts.loads) }
   claim if @lookups.has_marks() {
     every at, row in @lookups.rows { row.requested - row.useful >= @cache.unread_for_row(at) }
   }
@@ -223,7 +224,7 @@ inline fn Processor.run_steps(
   for step in 0..max_steps {
     invariant state == plain_run.given(old state, code, max_steps).after(step).state
     invariant @lookups_are_at(step) and has_marks == @lookups.has_marks()
-    invariant if has_marks { @lookups.has_shared_out_requests(@counts.loads) }
+    invariant if has_marks { @lookups.has_shared_out_counts(@counts.loads) }
     invariant if has_marks {
       every at, row in @lookups.rows { row.requested - row.useful >= @cache.unread_for_row(at) }
     }
@@ -369,6 +370,7 @@ inline fn Processor.time_load(
   }
 
   proof no_count_is_above_the_events(@counts)
+  proof no_row_is_above_the_events(@lookups, @counts, @lookups.current)
   prove @throttles[position].excursions <= @counts.waited
   prove @counts.loads[position].waited <= @counts.waited
   @counts.baseline_waited += @baseline_cache.read(address, step + @counts.baseline_waited).wait
@@ -484,7 +486,7 @@ inline fn Processor.run_ahead(
     invariant has_counted(@counts, old @counts)
     invariant @cache.is_asked_by(arrives)
     invariant row < @lookups.rows.size and @lookups.is_in_same_work(old @lookups)
-    invariant if has_marks { @lookups.has_shared_out_requests(@counts.loads) }
+    invariant if has_marks { @lookups.has_shared_out_counts(@counts.loads) }
     invariant if has_marks {
       every at, tally in @lookups.rows {
         tally.requested - tally.useful >= @cache.unread_for_row(at)
@@ -615,8 +617,10 @@ spec fn Processor.guesses_latest_words(self, at_first: [Word?]) -> Bool {
 
 proof fn no_row_is_above_the_events(by_kind: Lookups, counts: Counts, at: Size) {
   require at < by_kind.rows.size and counts.is_in_range()
-  claim if by_kind.has_shared_out_requests(counts.loads) {
-    by_kind.rows[at].requested <= counts.events() and by_kind.rows[at].impossible <= counts.events()
+  claim if by_kind.has_shared_out_counts(counts.loads) {
+    by_kind.rows[at].requested <= counts.events()
+      and by_kind.rows[at].impossible <= counts.events()
+      and by_kind.rows[at].paused <= counts.events()
   }
 }
 

@@ -40,8 +40,8 @@ None.
   Otherwise it's guessed to go as it last really did, or not taken if it has never really run.
 - A load's guess is the word that it got the last time that it really finished, whether that was a hit,
   a miss or a miss in a pause. What it gets in an excursion is never remembered.
-- An impossible load gets no word, so it takes its own guess. So does a load that finds an unknown value
-  with no guess in the scratch store. One that finds a guess there takes that, and not its own.
+- An impossible load gets no word, so it takes its own guess. A load that finds a guess in the scratch
+  store takes that, and not its own.
 - Guesses change the cycles running ahead, so a run that fills the clock may give up at another step.
 - The scratch store holds an excursion's provisional stores.
 - A load from a guessed address is impossible, even if that line is in the cache.

@@ -54,6 +54,33 @@ The table has a row for each load, and `at` is its position in the code, countin
 | impossible | Times that an excursion met this load and didn't know its address |
 | needs | The load whose value that address lacked, the last time |
 
+### Right requests can be wasted
+The cache is divided into sets of four lines, and each line of 16 words can go in only one set. Lines
+compete for room if their addresses differ by a multiple of 4 × `--cache-lines` words, which is 2,048 by
+default. A fifth evicts the least recently used, even if that's unread or still on its way, and even if
+the rest of the cache is empty.
+
+So **an excursion can evict its own right requests.** They count as wasted, just as wrong guesses do, and
+can get their load paused.
+
+- A loop that reads every 512th word uses only 4 of the 128 sets, and has a speed of 1.00. One that reads
+  every 528th uses them all, and has about 13.
+- A longer latency makes a longer excursion, which can request more than the cache holds. postings.asm
+  falls from 51.12 at `--latency 1000` to 3.98 at 3000.
+
+To tell that from wrong guesses:
+
+1. Look at `branches guessed`. If it's 0, as in both of those, no request came from a wrong guess. The
+   waste is then from eviction, unless an excursion skipped a store to an unknown address and read the
+   old word, or the run gave up before it reached those loads.
+2. Run again with `--cache-lines 1048576`, which holds all of memory, so nothing is evicted. If eviction
+   was the cause, `useful` and the speed go up. The first loop then has about 13 too, and postings.asm
+   has 139.06 at 3000.
+
+Don't go by `wasted` alone in that second run, since a wrongly guessed line now stays until some later
+lookup happens to read it. bisect.asm's wasted requests fall from 46,254 to 101, but its useful ones fall
+too, and its speed only reaches 1.36.
+
 ### Each kind of lookup
 A program with any [mark](#writing-programs) gets one more table. It has a row for each kind of
 lookup, in the order of their first marks in the source, and then one for the work outside any.
@@ -118,6 +145,9 @@ loans        500           500      500        50,500  101.00        1  31522   
 | `--guess-words` | off | An excursion [guesses](#guessing-a-missing-word) the words that it doesn't have. It takes no value |
 | `--max-steps` | 2^56, the most | Gives up after this many real instructions |
 
+`--max-steps` doesn't count provisional instructions, and each excursion can run nearly as many as the
+latency. So **a run at a huge latency can take minutes,** and it prints nothing until it ends.
+
 A run also gives up when the clock runs out, which is once its loads have waited for more than
 9 × 10^18 cycles, with or without running ahead. That takes days, even at the largest latency.
 
@@ -131,10 +161,12 @@ any load that the excursion meets and gets no word for. A load that has never fi
 
 - The excursion calculates with a guess, and can store it and load it back. What comes of that is a
   guess too. A calculation with an operand that's neither known nor guessed has no guess.
+- A load that finds an unknown value with no guess in the scratch store still takes its own guess.
 - A branch on a guess goes the way that the guess says, and still counts under `branches guessed`. If
   either operand is neither known nor guessed, it goes as it last really did.
 - **A guess never makes an address.** The word is still unknown, so a load whose address comes from it
-  is impossible, and such a store is skipped. Guessing won't follow a linked list.
+  is impossible, and such a store is skipped. Guessing therefore won't follow a linked list, and doesn't
+  help a list whose index counts down from its length, since each address there comes from the guess.
 
 Guessing costs no cycles, and doesn't change the answer, the instructions or the cycles when only
 waiting. But **a guess can lose time as well as gain it.** A wrong one can lead the excursion away from

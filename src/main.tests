@@ -249,6 +249,54 @@ test "a binary search wastes most of its requests" with scenarios {
   })
 }
 
+const largest_cache = "--cache-lines 1048576"
+
+// The speed, the useful and wasted requests, and the branches guessed.
+fn summary_for(example: [u8], options: Str = "") -> Text {
+  printed = report_for(example, options)
+  labels = [
+    "Running ahead is",
+    "Useful early requests",
+    "Wasted early requests",
+    "  branches guessed",
+  ]
+  labels.map(label => "{line_of(printed, label).trim_suffix(" times as fast.")}").join(" ")
+}
+
+fn strided_loop(stride: Int) -> Text {
+  """
+    .memory 1000000
+          set r3, {1000 * stride}
+    next: load r2, [r1]
+          add r4, r4, r2
+          add r1, r1, {stride}
+          blt r1, r3, next
+          halt r4
+    """
+}
+
+test "right requests are wasted if their lines compete for room" with scenarios {
+  with_tool(() => {
+    expect summary_for(strided_loop(512)) == "1.00 0 2,688 0"
+    expect summary_for(strided_loop(528)) == "13.00 960 0 0"
+    expect summary_for(strided_loop(512), largest_cache) == "13.00 960 0 0"
+  })
+}
+
+test "so are those of an excursion that outruns the cache" with scenarios {
+  with_tool(() => {
+    expect summary_for(postings, "--latency 1000") == "51.12 2,105 0 0"
+    expect summary_for(postings, "--latency 3000") == "3.98 1,679 64,742 0"
+    expect summary_for(postings, "--latency 3000 {largest_cache}") == "139.06 2,117 0 0"
+  })
+}
+
+test "the largest cache hides the waste of wrong guesses, but gains little" with scenarios {
+  with_tool(() => {
+    expect summary_for(bisect, largest_cache) == "1.36 2,120 101 5,095"
+  })
+}
+
 test "a catalog's lookups gain in different ways" with scenarios {
   with_tool(() => {
     printed = report_for(catalog)
@@ -744,6 +792,32 @@ test "a guessed length keeps an excursion in its list" with scenarios {
 
   with_tool(() => {
     expect run_source(two_lists, "--guess-words") == CommandResult { stdout }
+  })
+}
+
+test "a guessed length doesn't help a list whose index counts down from it" with scenarios {
+  backward = """
+    .memory 1024
+    .words 3
+            set r9, 3
+            store r9, [256]
+            set r8, 512
+    list:   load r1, [r2]
+    next:   shl r6, r1, 4
+            load r5, [r2 + r6]
+            sub r1, r1, 1
+            bne r1, r0, next
+            set r7, 60
+    score:  sub r7, r7, 1
+            bne r7, r0, score
+            add r2, r2, 256
+            blt r2, r8, list
+            halt r1
+    """
+
+  with_tool(() => {
+    expect line_of(report_for(backward, "--guess-words"), "Cycles, running ahead")
+      == line_of(report_for(backward), "Cycles, running ahead")
   })
 }
 

@@ -31,6 +31,27 @@ fn refusal(exit_code: u8, message: Str) -> CommandResult {
   CommandResult { exit_code, stderr: "runahead: {message}\n" }
 }
 
+// Assembles the text, which has to be accepted, and runs it.
+fn run_source(text: [u8], options: Str = "") -> CommandResult {
+  write_file("index.asm", text)
+  expect run_command("assemble index.asm -o index.bin") == CommandResult {}
+  run_command("run index.bin {options}")
+}
+
+// The report of a source that has to halt. The step limit stops a damaged one from running forever.
+fn report_for(text: [u8], options: Str = "") -> Text {
+  result = run_source(text, "--max-steps 500000 {options}")
+  expect result.exit_code == 0
+  result.stdout
+}
+
+// Returns the words of the report's line that starts with `label`, without the label.
+fn line_of(printed: Str, label: Str) -> Text {
+  line =
+    printed.lines().first_where(each_line => each_line.starts_with(label)) else panic("{label}")
+  line.trim_prefix(label).words().list().join(" ")
+}
+
 test "a byte program's answer and its timing are printed" with scenarios {
   stdout = """
     Answer: 42
@@ -73,9 +94,7 @@ test "a fault is explained" with scenarios {
   )
 
   with_tool(() => {
-    write_file("faulty", text)
-    expect run_command("assemble faulty -o made") == CommandResult {}
-    result = run_command("run made --max-steps 9")
+    result = run_source(text, "--max-steps 9")
     expect result.exit_code == 1 and result.stderr == "runahead: {reason}\n"
   })
 }
@@ -134,78 +153,45 @@ test "a refused source leaves the output as it was" with scenarios {
   })
 }
 
-test "a mark that's wrong is refused, with its line" with scenarios {
-  (text, message) = each(
+test "a mistake is reported with its file and line, and nothing is written" with scenarios {
+  to_data = "a label in this target names data, and not an instruction"
+  has_cr = "this line has a CR in the middle, but lines end with LF or CR LF"
+  (text, line_number, message) = each(
     (
       ".memory 16\n.lookup term, r1\n; No instruction comes between the marks.\n.done\nhalt r0\n",
-      "4: the next instruction already has a mark",
+      4,
+      "the next instruction already has a mark",
     ),
-    (".lookup term, r1\nhalt r0\n.done\n", "3: there is no instruction below this mark"),
+    (".lookup term, r1\nhalt r0\n.done\n", 3, "there is no instruction below this mark"),
     (
       ".lookup term, r1\nset r1, 1\n.lookup title\nhalt r1\n",
-      "3: this has the wrong number of operands",
+      3,
+      "this has the wrong number of operands",
     ),
-  )
-
-  with_tool(() => {
-    write_file("index.asm", text)
-    expect run_command("assemble index.asm -o index.bin") == refusal(2, "index.asm:{message}")
-  })
-}
-
-test "a jump or a branch to a label on data is refused, with its line" with scenarios {
-  (text, line_number) = each(
     (
       ".memory 16\n.words 1, 2\nset r1, 7\njump done\nset r1, 99\ndone:\ntable: .words 5\nhalt r1\n",
       4,
+      to_data,
     ),
     (
       ".memory 16\ntable: .words 5\nload r1, [table]\nadd r1, r1, 1\nblt r1, r0, table + 1\nhalt r1\n",
       5,
+      to_data,
     ),
+    (".memory 16\nset r1, 40 ; start\radd r1, r1, 2\nhalt r1\n", 2, has_cr),
+    ("; Only CRs end these lines.\rset r1, 42\rhalt r1\r", 1, has_cr),
   )
 
-  message = "a label in this target names data, and not an instruction"
   with_tool(() => {
-    write_file("jump.asm", text)
-    expect run_command("assemble jump.asm -o answer")
-      == refusal(2, "jump.asm:{line_number}: {message}")
-    expect read_file_bytes("answer") == answer
-  })
-}
-
-test "a CR in the middle of a line is refused, with its line" with scenarios {
-  (text, line_number) = each(
-    (".memory 16\nset r1, 40 ; start\radd r1, r1, 2\nhalt r1\n", 2),
-    ("; Only CRs end these lines.\rset r1, 42\rhalt r1\r", 1),
-  )
-
-  message = "this line has a CR in the middle, but lines end with LF or CR LF"
-  with_tool(() => {
-    write_file("cr.asm", text)
-    expect run_command("assemble cr.asm -o answer") == refusal(2, "cr.asm:{line_number}: {message}")
+    write_file("index.asm", text)
+    expect run_command("assemble index.asm -o answer")
+      == refusal(2, "index.asm:{line_number}: {message}")
     expect read_file_bytes("answer") == answer
   })
 }
 
 test "a crash never leaves part of a byte program" with scenarios {
   with_tool(() => check_all_or_nothing("assemble source -o notes"))
-}
-
-// The step limit stops a damaged copy of the example from running forever.
-fn report_for(example: [u8], options: Str = "") -> Text {
-  write_file("example", example)
-  expect run_command("assemble example -o made") == CommandResult {}
-  result = run_command("run made --max-steps 500000 {options}")
-  expect result.exit_code == 0
-  result.stdout
-}
-
-// Returns the words of the report's line that starts with `label`, without the label.
-fn line_of(printed: Str, label: Str) -> Text {
-  line =
-    printed.lines().first_where(each_line => each_line.starts_with(label)) else panic("{label}")
-  line.trim_prefix(label).words().list().join(" ")
 }
 
 test "a posting list's lookups overlap" with scenarios {
@@ -424,12 +410,6 @@ test "labels on code keep their positions when data comes between instructions" 
     expect line_of(printed, "Answer:") == "1006"
     expect line_of(printed, " 3") == "r2, [7] 1 1 100 1 0 0 0 0"
   })
-}
-
-fn run_source(text: Str, options: Str = "") -> CommandResult {
-  write_file("index.asm", text)
-  expect run_command("assemble index.asm -o index.bin") == CommandResult {}
-  run_command("run index.bin {options}")
 }
 
 const books = """

@@ -16,8 +16,13 @@ test "a refused source leaves the output as it was" with scenarios {
     expect run_command("assemble notes -o answer")
       == refusal(2, "notes:1: there is no such operation")
     expect read_file_bytes("answer") == answer
-    expect run_command("assemble source -o ./source")
-      == refusal(2, "--out would overwrite the source")
+  })
+}
+
+test "a source is never overwritten, however its name is spelled" with scenarios {
+  out = each("source", "./source")
+  with_tool(() => {
+    expect run_command("assemble source -o {out}") == refusal(2, "--out would overwrite the source")
     expect read_file("source") == source
   })
 }
@@ -49,13 +54,21 @@ test "a mistake is reported with its file and line, and nothing is written" with
     ),
     (".memory 16\nset r1, 40 ; start\radd r1, r1, 2\nhalt r1\n", 2, has_cr),
     ("; Only CRs end these lines.\rset r1, 42\rhalt r1\r", 1, has_cr),
+    (
+      ".memory 16\nstore r0, [0]\nload r0, [0]\nhalt r0\n",
+      3,
+      "r0 is always zero, and can't be written",
+    ),
   )
 
   with_tool(() => {
     write_file("index.asm", text)
-    expect run_command("assemble index.asm -o answer")
-      == refusal(2, "index.asm:{line_number}: {message}")
-    expect read_file_bytes("answer") == answer
+    for out in ["answer", "new"] {
+      expect run_command("assemble index.asm -o {out}")
+        == refusal(2, "index.asm:{line_number}: {message}")
+    }
+
+    expect read_file_bytes("answer") == answer and read_file_bytes("new") is none
   })
 }
 

@@ -1,6 +1,6 @@
 // Tests the options, messages and exit codes of `run`.
 import server/scenarios { CommandResult, run_command, start_command }
-import /src/main { line_of, refusal, report_for, run_source, with_tool }
+import /src/main { line_of, refusal, report_for, run_source, source, with_tool }
 
 const postings: [u8] = embed "../../examples/postings.asm"
 
@@ -71,6 +71,7 @@ test "a file that can't be run is refused" with scenarios {
   with_tool(() => {
     expect run_command("run x") == refusal(2, `"x": no such file or folder`)
     expect run_command("run notes") == refusal(2, "notes: it isn't a byte program")
+    expect run_command("run source") == refusal(2, "source: it isn't a byte program")
   })
 }
 

@@ -31,52 +31,67 @@ test "a source with every part of the syntax" {
   }
 }
 
-fn mistake_in(source: Str) -> (Int, Problem)? {
+// Returns the line that's refused and why, or none if the source is accepted.
+pub fn mistake_in(source: Str) -> (Int, Problem)? {
   _ = assemble(source) catch mistake { return (mistake.line_number, mistake.problem) }
   none
 }
 
 test mistake_in {
-  "\n\nfly r1"                               => (3, :unknown_operation)
-  "halt"                                     => (1, :operand_count)
-  "add r1, r2"                               => (1, :operand_count)
-  ".memory"                                  => (1, :operand_count)
-  "set r1"                                   => (1, :operand_count)
-  "jump"                                     => (1, :operand_count)
-  "load r1"                                  => (1, :operand_count)
-  "beq r1, 0"                                => (1, :operand_count)
-  ": halt r1"                                => (1, :bad_name)
-  ".words 1"                                 => (1, :too_much_data)
-  "halt r16"                                 => (1, :not_a_register)
-  "add r1, 5, r2"                            => (1, :not_a_register)
-  "jump nowhere"                             => (1, :not_a_constant)
-  "set r1, 4294967295\nset r1, 4294967296"   => (2, :not_a_constant)
-  "set r1, -2147483648\nset r1, -2147483649" => (2, :not_a_constant)
-  "load r1, r2"                              => (1, :not_an_address)
-  "load r1, [r1 + r2 + r3]"                  => (1, :extra_register)
-  "jump r1"                                  => (1, :extra_register)
-  "store r0, [0]\nload r0, [0]"              => (2, :writes_r0)
-  "r3: halt r1"                              => (1, :bad_name)
-  "2nd = 2"                                  => (1, :bad_name)
-  "a = 1\na: halt r1"                        => (2, :repeated_name)
-  ".memory 16777217"                         => (1, :bad_memory_size)
-  ".memory 16777216\n.memory 1"              => (2, :bad_memory_size)
-  ".memory 2\n.words 1, 2\n.words 3"         => (3, :too_much_data)
-  "a = b\nb: .words"                         => (1, :not_a_constant)
-  "a: .words 1\n.memory 1"                   => (1, :too_much_data)
-  "a:\na: .words"                            => (2, :repeated_name)
-  "2nd:\na = b\n.words"                      => (1, :bad_name)
-  "fly r1\n2nd: .words"                      => (2, :bad_name)
-}
+  "\n\nfly r1"                                => (3, :unknown_operation)
+  "halt"                                      => (1, :operand_count)
+  "add r1, r2"                                => (1, :operand_count)
+  ".memory"                                   => (1, :operand_count)
+  "set r1"                                    => (1, :operand_count)
+  "jump"                                      => (1, :operand_count)
+  "load r1"                                   => (1, :operand_count)
+  "beq r1, 0"                                 => (1, :operand_count)
+  ": halt r1"                                 => (1, :bad_name)
+  ".words 1"                                  => (1, :too_much_data)
+  "halt r16"                                  => (1, :not_a_register)
+  "add r1, 5, r2"                             => (1, :not_a_register)
+  "jump nowhere"                              => (1, :not_a_constant)
+  "set r1, 4294967295\nset r1, 4294967296"    => (2, :not_a_constant)
+  "set r1, -2147483648\nset r1, -2147483649"  => (2, :not_a_constant)
+  "load r1, r2"                               => (1, :not_an_address)
+  "load r1, [r1 + r2 + r3]"                   => (1, :extra_register)
+  "jump r1"                                   => (1, :extra_register)
+  "store r0, [0]\nload r0, [0]"               => (2, :writes_r0)
+  "r3: halt r1"                               => (1, :bad_name)
+  "2nd = 2"                                   => (1, :bad_name)
+  "a = 1\na: halt r1"                         => (2, :repeated_name)
+  ".memory 16777217"                          => (1, :bad_memory_size)
+  ".memory 16777216\n.memory 1"               => (2, :bad_memory_size)
+  ".memory 2\n.words 1, 2\n.words 3"          => (3, :too_much_data)
+  "a = b\nb: .words"                          => (1, :not_a_constant)
+  "a: .words 1\n.memory 1"                    => (1, :too_much_data)
+  "a:\na: .words"                             => (2, :repeated_name)
+  "2nd:\na = b\n.words"                       => (1, :bad_name)
+  "fly r1\n2nd: .words"                       => (2, :bad_name)
 
-fn mistake_in_target(source: Str) -> (Int, Problem)? { mistake_in(source) }
+  // Targets of branches.
+  "halt r0\nbne r0, r0, end\nend: .words"     => (2, :branch_to_data)
+  "a: .done\n.words\njump a"                  => (3, :branch_to_data)
+  "a: .words\njump a + nowhere"               => (2, :not_a_constant)
+  "a: .words\nb = a\njump b + 1"              => none
+  "jump end\n.words\nend:"                    => none
 
-test mistake_in_target {
-  "halt r0\nbne r0, r0, end\nend: .words" => (2, :branch_to_data)
-  "a: .done\n.words\njump a"              => (3, :branch_to_data)
-  "a: .words\njump a + nowhere"           => (2, :not_a_constant)
-  "a: .words\nb = a\njump b + 1"          => none
-  "jump end\n.words\nend:"                => none
+  // Marks.
+  ".lookup\nhalt r0"                          => (1, :operand_count)
+  ".lookup a r1\nhalt r0"                     => (1, :operand_count)
+  ".lookup a, r1, r2\nhalt r0"                => (1, :operand_count)
+  ".done a\nhalt r0"                          => (1, :operand_count)
+  ".lookup , r1\nhalt r0"                     => (1, :bad_name)
+  ".lookup 2nd, r1\nhalt r0"                  => (1, :bad_name)
+  ".lookup r2, r1\nhalt r0"                   => (1, :bad_name)
+  ".lookup (outside), r1\nhalt r0"            => (1, :bad_name)
+  ".lookup a:b, r1\nhalt r0"                  => (1, :bad_name)
+  ".lookup a, 5\nhalt r0"                     => (1, :not_a_register)
+  ".lookup a, r16\nhalt r0"                   => (1, :not_a_register)
+  ".lookup a, r1\njump a"                     => (2, :not_a_constant)
+  ".done\n.words\nx: .done\nhalt r0"          => (3, :second_mark)
+  "halt r0\n.lookup a, r1\n.words\n; halt r0" => (2, :nothing_to_mark)
+  ".done\n.done"                              => (1, :nothing_to_mark)
 }
 
 test "a mark is on the next instruction, and changes nothing else" {
@@ -103,26 +118,6 @@ test "a mark is on the next instruction, and changes nothing else" {
 
   plain = assemble(".memory 4\n.words 9, 2, 5\nset r1, 0\nset r1, 1\nhalt r1\nhalt r2")
   expect assemble(source) == Program { ..plain, marks }
-}
-
-fn mistake_in_mark(source: Str) -> (Int, Problem)? { mistake_in(source) }
-
-test mistake_in_mark {
-  ".lookup\nhalt r0"                          => (1, :operand_count)
-  ".lookup a r1\nhalt r0"                     => (1, :operand_count)
-  ".lookup a, r1, r2\nhalt r0"                => (1, :operand_count)
-  ".done a\nhalt r0"                          => (1, :operand_count)
-  ".lookup , r1\nhalt r0"                     => (1, :bad_name)
-  ".lookup 2nd, r1\nhalt r0"                  => (1, :bad_name)
-  ".lookup r2, r1\nhalt r0"                   => (1, :bad_name)
-  ".lookup (outside), r1\nhalt r0"            => (1, :bad_name)
-  ".lookup a:b, r1\nhalt r0"                  => (1, :bad_name)
-  ".lookup a, 5\nhalt r0"                     => (1, :not_a_register)
-  ".lookup a, r16\nhalt r0"                   => (1, :not_a_register)
-  ".lookup a, r1\njump a"                     => (2, :not_a_constant)
-  ".done\n.words\nx: .done\nhalt r0"          => (3, :second_mark)
-  "halt r0\n.lookup a, r1\n.words\n; halt r0" => (2, :nothing_to_mark)
-  ".done\n.done"                              => (1, :nothing_to_mark)
 }
 
 // People keep byte programs, so these bytes must never change. Reading back what was written

@@ -1,5 +1,5 @@
 // Tests what labels stand for, on generated sources that mix every kind of line in any order.
-import ./assembler { assemble }
+import ./assembler { assemble, mistake_in }
 import ./instruction { Instruction, Word }
 import ./machine { Machine, plain_run }
 import ./mark { Mark }
@@ -122,11 +122,6 @@ fn program_of(lines: [Line]) -> Program {
   Program { code, memory_size, words, marks }
 }
 
-fn refused_line(source: Str) -> Int? {
-  _ = assemble(source) catch mistake { return mistake.line_number }
-  none
-}
-
 // A defined name is a plain number, even if it comes from a label on data.
 fn jumps_to_data(lines: [Line], at: Int) -> Bool {
   if lines[at].body is not :jump { return false }
@@ -143,7 +138,7 @@ test "a label is the place of the line that it names, but a jump can't use one o
   // Each jump to data is refused in turn, and gives way to another use of the same label.
   for at in 0..lines.size {
     if not jumps_to_data(lines, at) { continue }
-    expect refused_line(source_of(lines)) == at + 1
+    expect mistake_in(source_of(lines)) == (at + 1, :branch_to_data)
     lines[at].body = :set
   }
 
@@ -196,8 +191,8 @@ test "a branch to a label goes on from where that was written, or is refused" (p
     if piece is :unnamed(_) { continue }
     label = if piece is :instruction { "code{at}" } else { "data{at}" }
     source = ".memory 128\nstart: set r1, 1\n{taken} {before}{label}{after}\n{body}\nhalt r2"
-    if refused_line(source) is some(line_number) {
-      expect line_number == 3 and piece is not :instruction
+    if mistake_in(source) is some(mistake) {
+      expect mistake == (3, :branch_to_data) and piece is not :instruction
       continue
     }
 

@@ -1,6 +1,5 @@
 // Tests where lines end, on generated sources that have CRs anywhere.
-import ./assembler { Mistake, assemble }
-import ./program { Program }
+import ./assembler { assemble, mistake_in }
 
 table Piece   | text: Str {
   instruction | "add r1, r1, 2"
@@ -26,16 +25,6 @@ test "an accepted source means what's shown by an editor that breaks lines at CR
   expect assembled == assemble(source.replace("\r", "\n"))
 }
 
-type Outcome = accepted(Program) | refused(Mistake)
-
-fn outcome(source: Str) -> Outcome {
-  :accepted(assemble(source) catch mistake { return :refused(mistake) })
-}
-
-fn refused_for_cr(line_number: Int) -> Outcome {
-  :refused(Mistake { line_number, problem: :cr_inside_line })
-}
-
 // The first line that has text, then a CR, and then more text.
 fn first_broken_line(pieces: [Piece]) -> Int? {
   var line_number = 2, has_text = false, has_cr_after_text = false
@@ -57,15 +46,19 @@ fn first_broken_line(pieces: [Piece]) -> Int? {
 
 test "the first CR inside a line is refused, and any other CR is a space" (pieces: Pieces) {
   source = source_of(pieces)
-  expect outcome(source) == match first_broken_line(pieces) {
-    some(line_number) => refused_for_cr(line_number)
-    none => outcome(source.replace("\r", " "))
+  if first_broken_line(pieces) is some(line_number) {
+    expect mistake_in(source) == (line_number, :cr_inside_line)
+    return
   }
+
+  spaced = source.replace("\r", " ")
+  expect mistake_in(source) == mistake_in(spaced)
+  if mistake_in(source) is none { expect assemble(source) == assemble(spaced) }
 }
 
 test "a CR inside a line is named ahead of any other mistake" {
   mistaken = each("2nd: halt r0", "a = b", "fly r1", "jump hidden")
-  expect outcome("{mistaken}\n;\rhidden: halt r0\nhalt\rr0") == refused_for_cr(2)
+  expect mistake_in("{mistaken}\n;\rhidden: halt r0\nhalt\rr0") == (2, :cr_inside_line)
 }
 
 test "a byte-order mark isn't text before a CR" {

@@ -1,22 +1,8 @@
-import ./assembler
-import ./machine { Machine }
-import ./processor { Processor, Settings }
-import ./throttle { Policy }
-
-const small = Settings {
-  latency: 20,
-  cache_lines: 16,
-  scratch_words: 2,
-  policy: Policy { patience: 2, pause: 3 },
-}
+import ./processor { run_snippet }
 
 // The first row is the work outside.
 fn rows_of(source: Str, max_steps: Size = 10_000) -> List<Row> {
-  program = assembler.assemble(".memory 4096\n{source}")
-  var state = Machine.new(program)
-  var processor = Processor.new(small, program.code.size, program.marks)
-  _ = processor.run(edit state, program.code, max_steps)
-  processor.lookups.rows
+  run_snippet(source, max_steps: max_steps).processor.lookups.rows
 }
 
 test "kinds are in the order of their first marks, whichever runs first" {
@@ -68,8 +54,8 @@ test "the earliest of the slowest lookups is kept" {
 }
 
 // Each row's useful, across, wasted and impossible requests.
-fn requests_of(source: Str, max_steps: Size = 10_000) -> List<(Int, Int, Int, Int)> {
-  rows_of(source, max_steps).map(row => (row.useful, row.across, row.wasted(), row.impossible))
+fn requests_of(source: Str) -> List<(Int, Int, Int, Int)> {
+  rows_of(source).map(row => (row.useful, row.across, row.wasted(), row.impossible))
 }
 
 test "a request is across just if the excursion had met a mark, even the requesting load's" {

@@ -6,18 +6,39 @@ import ./model { Fate, Model, Tally }
 import ./program { Program }
 import ./samples
 
-const small = Settings {
+pub const small = Settings {
   latency: 20,
   cache_lines: 16,
   scratch_words: 2,
   policy: Policy { patience: 2, pause: 3 },
 }
 
+// How a run ended, and what it left.
+pub data Run { ending: Ending, state: Machine, processor: Processor }
+
+// A test can wind the clock forward first, to a time that would take too long to reach by running.
+pub fn run_program(
+  program: Program,
+  settings: Settings,
+  max_steps: Size,
+  waited: Int = 0,
+  baseline_waited: Int = 0,
+) -> Run {
+  var state = Machine.new(program)
+  var processor = Processor.new(settings, program.code.size, program.marks)
+  processor.counts.waited = waited
+  processor.counts.baseline_waited = baseline_waited
+  ending = processor.run(edit state, program.code, max_steps)
+  Run { ending, state, processor }
+}
+
+// Runs a source that leaves out its `.memory` line.
+pub fn run_snippet(source: Str, settings: Settings = small, max_steps: Size = 10_000) -> Run {
+  run_program(assembler.assemble(".memory 4096\n{source}"), settings, max_steps)
+}
+
 fn measure(source: Str, settings: Settings = small, max_steps: Size = 10_000) -> Counts {
-  program = assembler.assemble(".memory 4096\n{source}")
-  var state = Machine.new(program), processor = Processor.new(settings, program.code.size)
-  _ = processor.run(edit state, program.code, max_steps)
-  processor.counts
+  run_snippet(source, settings, max_steps).processor.counts
 }
 
 test "an instruction takes a cycle, and a miss adds the latency" {
@@ -89,8 +110,8 @@ test "provisional stores and registers are thrown away" {
           add r3, r3, r2
           halt r3
     """)
-  var state = Machine.new(program), processor = Processor.new(small, program.code.size)
-  expect processor.run(edit state, program.code, 100) == :halted(0)
+  Run { ending, state, processor } = run_program(program, small, 100)
+  expect ending == :halted(0)
   expect processor.counts.guessed_branches == 1
   expect state.memory == Machine.new(program).memory
 }
@@ -201,10 +222,8 @@ fn modeled_row(kind: Str, ahead: Model, waiting: Model) -> Row {
 }
 
 fn compare_with_model(program: Program, settings: Settings, max_steps: Size) -> Counts {
-  var state = Machine.new(program)
-  var processor = Processor.new(settings, program.code.size, program.marks)
+  Run { ending, state, processor } = run_program(program, settings, max_steps)
   var ahead = Model.new(program, settings, true), waiting = Model.new(program, settings, false)
-  ending = processor.run(edit state, program.code, max_steps)
   expect ending == waiting.run(max_steps) and ending == ahead.run(max_steps)
   expect state.memory == waiting.memory
   expect state.registers[..] == waiting.words_in_registers()
@@ -304,11 +323,11 @@ test "a run's counts are the same however late its clock starts" (seed: u32) {
   start = each(1 << 31, 1 << 32, 1 << 53, 1 << 62) - rng.below(400)
   marks = samples.any_marks(edit rng, program.code.size)
 
-  var early = Processor.new(settings, program.code.size, marks), late = copy early
-  var state = Machine.new(program), late_state = Machine.new(program)
-  late.counts.waited = start
-  late.counts.baseline_waited = start
-  expect late.run(edit late_state, program.code, 400) == early.run(edit state, program.code, 400)
+  marked = Program { ..program, marks }
+  Run { ending, processor: early, .. } = run_program(marked, settings, 400)
+  Run { ending: late_ending, processor: late, .. } =
+    run_program(marked, settings, 400, start, start)
+  expect late_ending == ending
   expect late.counts == Counts {
     ..early.counts,
     waited: start + early.counts.waited,
@@ -340,16 +359,13 @@ test "with an empty cache, an excursion's requests don't depend on memory" (seed
   settings = Settings { ..samples.any_settings(edit rng), guess_words: each(false, true) }
   code = [Instruction { operation: :load, subject: 2 }] + samples.any_program(edit rng).code
 
-  var first = Processor.new(settings, code.size), second = Processor.new(settings, code.size)
-  var state = Machine.new(samples.any_program(edit rng))
-  var other_state = Machine.new(samples.any_program(edit rng))
-  _ = first.run(edit state, code, 1)
-  _ = second.run(edit other_state, code, 1)
+  var first = run_program(Program { ..samples.any_program(edit rng), code }, settings, 1).processor
+  second = run_program(Program { ..samples.any_program(edit rng), code }, settings, 1)
   expect first.counts.loads[0].excursions == 1
 
   // The load has finished by now, so its word is its next guess.
-  if settings.guess_words { first.guesses[0] = other_state.registers[2] }
-  expect first == second
+  if settings.guess_words { first.guesses[0] = second.state.registers[2] }
+  expect first == second.processor
 }
 
 // At the largest latency, a loop like this one gets to the end of the clock in a few days. Here the
@@ -359,15 +375,10 @@ test "a run stops when its clock is full, and doesn't overflow it" {
   program =
     assembler.assemble(".memory 99\n.lookup pass, r2\nagain: add r2, r2, 1\n{loads}jump again")
   settings = Settings { ..small, latency: 1_000_000, cache_lines: 4, scratch_words: 0 }
-  var state = Machine.new(program)
-  var processor = Processor.new(settings, program.code.size, program.marks)
-  if each(true, false) {
-    processor.counts.waited = max_waited - 7_000_000
-  } else {
-    processor.counts.baseline_waited = max_waited - 7_000_000
-  }
-
-  expect processor.run(edit state, program.code, 1000) == :out_of_steps
+  late = max_waited - 7_000_000
+  (waited, baseline_waited) = each((late, 0), (0, late))
+  Run { ending, state, processor } = run_program(program, settings, 1000, waited, baseline_waited)
+  expect ending == :out_of_steps
 
   // The eighth load is the first to go past the limit, and it's carried out.
   measured = processor.counts
@@ -389,11 +400,8 @@ test "a miss during a pause is in its row, even if it fills the clock" {
     add r1, r1, r2 + 16
     jump again
     """)
-  var state = Machine.new(program)
-  var processor = Processor.new(small, program.code.size, program.marks)
-  processor.counts.waited = max_waited - 3 * small.latency
-
-  expect processor.run(edit state, program.code, 1000) == :out_of_steps
+  Run { ending, processor, .. } = run_program(program, small, 1000, max_waited - 3 * small.latency)
+  expect ending == :out_of_steps
   expect processor.counts.is_clock_full() and processor.counts.loads[0].misses == 4
   expect processor.counts.loads[0].paused == 2 and processor.lookups.rows[1].paused == 2
 }

@@ -1,8 +1,8 @@
 import random
 import ./assembler
 import ./lookups { Slowest, Time }
-import ./machine { Ending, Machine }
-import ./processor { Processor, Settings }
+import ./machine { Ending }
+import ./processor { Run, Settings, run_program }
 import ./program { Program }
 import ./samples
 
@@ -123,12 +123,10 @@ test "so are those of the shortest and longest runs" {
 }
 
 // The rest of these tests read only what's printed, for random programs that were saved as bytes.
-fn outcome(original: Program, settings: Settings, max_steps: Size) -> (Ending, Text) {
+fn ending_and_report(original: Program, settings: Settings, max_steps: Size) -> (Ending, Text) {
   loaded = Program.decode(original.encode())
-  var state = Machine.new(loaded)
-  var emulated = Processor.new(settings, loaded.code.size, loaded.marks)
-  ending = emulated.run(edit state, loaded.code, max_steps)
-  (ending, render(loaded.code, emulated.counts, emulated.lookups))
+  Run { ending, processor, .. } = run_program(loaded, settings, max_steps)
+  (ending, render(loaded.code, processor.counts, processor.lookups))
 }
 
 test "marks only add a table to the report" (seed: u32) {
@@ -138,9 +136,9 @@ test "marks only add a table to the report" (seed: u32) {
   marks = samples.any_marks(edit rng, plain.code.size)
   max_steps = rng.below(600)
 
-  (ending, printed) = outcome(Program { ..plain, marks }, settings, max_steps)
+  (ending, printed) = ending_and_report(Program { ..plain, marks }, settings, max_steps)
   (above, added) = printed.cut_text("\nlookup ")
-  expect outcome(plain, settings, max_steps) == (ending, "{above}")
+  expect ending_and_report(plain, settings, max_steps) == (ending, "{above}")
   expect (added is none) == marks.is_empty()
 }
 
@@ -168,7 +166,7 @@ test "the tables' columns add up to the report's totals" (seed: u32) {
   plain = samples.any_program(edit rng)
   marks = samples.any_marks(edit rng, plain.code.size)
   settings = Settings { ..samples.any_settings(edit rng), guess_words: each(false, true) }
-  (_, printed) = outcome(Program { ..plain, marks }, settings, rng.below(600))
+  (_, printed) = ending_and_report(Program { ..plain, marks }, settings, rng.below(600))
   sections = printed.split_text("\n\n").list()
 
   expect column_total(sections[2], "waited")
@@ -196,9 +194,9 @@ test "guessing words changes neither the ending, the instructions nor the cycles
   settings = samples.any_settings(edit rng)
   max_steps = rng.below(600)
 
-  (ending, printed) = outcome(program, settings, max_steps)
+  (ending, printed) = ending_and_report(program, settings, max_steps)
   (guessed_ending, guessed) =
-    outcome(program, Settings { ..settings, guess_words: true }, max_steps)
+    ending_and_report(program, Settings { ..settings, guess_words: true }, max_steps)
   expect guessed_ending == ending
   for label in ["Instructions", "Cycles, only waiting"] {
     expect figure(guessed, label) == figure(printed, label)

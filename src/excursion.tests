@@ -33,7 +33,7 @@ test "an address that comes from the missing value is impossible" {
   expect findings("{calculation}\nload r3, [{address}]") == [:impossible(2, 0)]
 }
 
-test "so is one that comes from another load that has no word yet" {
+test "an address that comes from another load that has no word yet is impossible" {
   expect findings("load r2, [17]\nload r3, [r2]") == [:impossible(2, 1)]
   expect findings("load r2, [99]\nload r3, [r2]") == [:request(1, 99), :impossible(2, 1)]
   expect findings("load r2, [r1]\nload r3, [r2]") == [:impossible(1, 0), :impossible(2, 1)]
@@ -92,7 +92,7 @@ test "a branch on a guess goes as the guess says" {
   expect takes("load r2, [17]", "blt r1, r2", last_taken, [7, 8])
 }
 
-test "it goes as it last did if either operand has no guess" {
+test "a branch goes as it last did if either operand has no guess" {
   last_taken = each(false, true)
   branch = each("blt r1, r2", "blt r2, r1")
   expect takes("load r2, [17]", branch, last_taken, [7]) == last_taken

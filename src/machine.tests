@@ -24,7 +24,7 @@ test "an address outside memory ends the program" {
   expect ending_of([access]) == :bad_address(0, 4)
 }
 
-test "so does leaving the code" {
+test "leaving the code ends the program" {
   expect ending_of([]) == :no_instruction(0)
   expect ending_of([Instruction { operation: :beq, constant: 9 }]) == :no_instruction(9)
 }

@@ -278,12 +278,12 @@ test "a program that often branches on its words matches the plain model" (seed:
   _ = compare_branching_sample(seed)
 }
 
-test "guessing words gains time in some of those programs, and loses it in others" {
+test "guessing words gains time in some branching programs, and loses it in others" {
   gains = List.filled_by(200, seed => compare_branching_sample(seed))
   expect gains.count(gain => gain > 0) >= 20 and gains.count(gain => gain < 0) >= 20
 }
 
-test "long runs match the plain model too" {
+test "long random runs match the plain model" {
   set_time_limit(120s)
   guess_words = each(false, true)
   runs = List.filled_by(40, seed => compare_sample(seed, 20_000, guess_words))
@@ -291,7 +291,7 @@ test "long runs match the plain model too" {
 }
 
 // Random programs soon settle down. This one keeps changing its data, and so its branches.
-test "so does a long run that never settles" {
+test "a long run that never settles matches the plain model" {
   set_time_limit(120s)
   program = assembler.assemble("""
     .memory 1024

@@ -113,12 +113,12 @@ test "every speed is the nearest hundredth" (cycles: Cycles, baseline_cycles: Cy
   expect_nearest_speeds(cycles, baseline_cycles)
 }
 
-test "so is one at a tie, or a cycle to either side of it" (hundredths: u16) {
+test "a speed at a tie, or a cycle from one, is the nearest hundredth" (hundredths: u16) {
   scale = each(2, 20, 1_000_003, 1 << 45)
   expect_nearest_speeds(200 * scale, (2 * Int(hundredths) + 1) * scale + each(-1, 0, 1))
 }
 
-test "so are those of the shortest and longest runs" {
+test "the speeds of the shortest and longest runs are the nearest hundredth" {
   expect_nearest_speeds(each(1, 3, Int.max_value()), each(1, 2, Int.max_value()))
 }
 

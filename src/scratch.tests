@@ -1,7 +1,7 @@
 type FewAddresses = Word where it < 6
 type Step = put(FewAddresses, Value) | clear
 
-test "it agrees with a Map that has a limit" (steps: List<Step>) {
+test "the scratch store agrees with a Map that has a limit" (steps: List<Step>) {
   capacity: Capacity = each(0, 1, 3)
   var store = Scratch.new(capacity), model = Map<Word, Value>()
   for step in steps {
@@ -21,7 +21,7 @@ test "it agrees with a Map that has a limit" (steps: List<Step>) {
   }
 }
 
-test "the largest store can be filled" {
+test "the largest scratch store can be filled" {
   var store = Scratch.new(max_capacity)
   for address in 0..64 { expect store.put(Word(address), :known(Word(address))) }
   expect not store.put(64, :known(0))

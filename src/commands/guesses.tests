@@ -196,7 +196,7 @@ test "a stored guess needs room in the scratch store" with scenarios {
   })
 }
 
-test "a load that's only met has a guess too, once it has really finished" with scenarios {
+test "a load that an excursion meets has a guess, once it has really finished" with scenarios {
   flags = """
     ; The flag is always 1, and is compared with the round's number, 1 and then 2.
     .memory 1024

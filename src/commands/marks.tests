@@ -144,7 +144,7 @@ test "neither a wrong guess nor a fault begins a lookup" with scenarios {
   })
 }
 
-test "a program whose only mark is .done has the table too" with scenarios {
+test "a program whose only mark is .done has a table of lookups" with scenarios {
   with_tool(() => {
     expect line_of(report_for(".done\nhalt r0"), "(outside)") == "- 1 1 1 1.00 - - 0 0 0 0 0"
   })

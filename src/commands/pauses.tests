@@ -62,7 +62,7 @@ test "a kind that another has paused has those misses in its own row" with scena
   with_tool(() => { expect run_source(shared_load) == CommandResult { stdout } })
 }
 
-test "with no pauses, that kind overlaps its delays" with scenarios {
+test "with no pauses, a scan that shares a chain's load overlaps its delays" with scenarios {
   stdout = """
     Answer: 0
 

@@ -83,7 +83,7 @@ test "right requests are wasted if their lines compete for room" with scenarios 
   })
 }
 
-test "so are those of an excursion that outruns the cache" with scenarios {
+test "right requests are wasted if an excursion outruns the cache" with scenarios {
   with_tool(() => {
     expect summary_for(postings, "--latency 1000") == "51.12 2,105 0 0"
     expect summary_for(postings, "--latency 3000") == "3.98 1,679 64,742 0"

@@ -25,8 +25,8 @@ pub table Problem   | message: LogLine {
 pub data Mistake { line_number: Int, problem: Problem }
 
 // What a name stands for.
-type Value { number: Word, is_data_label: Bool = false }
-type Names = Map<Text, Value>
+type Symbol { number: Word, is_data_label: Bool = false }
+type Names = Map<Text, Symbol>
 
 // An instruction or a directive, without its label and comment.
 type Statement { line_number: Int, verb: Str, operands: List<Str> }
@@ -42,7 +42,7 @@ type Outline {
 
   // What a label can stand for, in the source's order: each instruction's position, the address at
   // which each `.words` line begins, and lastly the position past the code.
-  places: List<Value> = [],
+  places: List<Symbol> = [],
   code_size: Size = 0,
 }
 
@@ -54,7 +54,11 @@ pub fn assemble(source: Str) -> Program {
   outline = Outline.parse(source)
   var names = Names()
   for definition in outline.definitions {
-    define(edit names, definition.name, outline.value_of(definition.meaning, names)) catch problem {
+    define(
+      edit names,
+      definition.name,
+      outline.symbol_for(definition.meaning, names),
+    ) catch problem {
       fail Mistake { line_number: definition.line_number, problem }
     }
   }
@@ -87,17 +91,17 @@ fn Outline.parse(source: Str) -> Outline {
 
     statement = Statement.parse(line_number, text)
     if statement.verb == ".words" {
-      outline.places.push(Value { number: address, is_data_label: true })
+      outline.places.push(Symbol { number: address, is_data_label: true })
       address += Word(statement.operands.size)
     } else if not text.starts_with(".") {
-      outline.places.push(Value { number: position })
+      outline.places.push(Symbol { number: position })
       position += 1
     }
 
     outline.statements.push(statement)
   }
 
-  outline.places.push(Value { number: position })
+  outline.places.push(Symbol { number: position })
   outline.code_size = position
   outline
 }
@@ -115,17 +119,17 @@ fn Outline.add_definition(edit self, line_number: Int, take line: Str) -> Str {
   rest.trim()
 }
 
-fn Outline.value_of(self, meaning: Meaning, names: Names) -> Value {
+fn Outline.symbol_for(self, meaning: Meaning, names: Names) -> Symbol {
   match meaning {
-    :constant(text) => Value { number: parse_constant(text, names) }
+    :constant(text) => Symbol { number: parse_constant(text, names) }
     :place(index) => @places[index]
   }
 }
 
-fn define(edit names: Names, name: Str, value: Value) {
+fn define(edit names: Names, name: Str, symbol: Symbol) {
   if not is_name(name) { fail Problem.bad_name }
   if names.has(name) { fail Problem.repeated_name }
-  names[name] = value
+  names[name] = symbol
 }
 
 fn Statement.parse(line_number: Int, text: Str) -> Statement {
@@ -166,7 +170,7 @@ fn Parts.add(edit self, statement: Statement, names: Names, code_size: Size) {
       @mark_next(:outside, code_size)
     }
     else => {
-      parsed = parse_statement(statement.verb, statement.operands, names)
+      parsed = parse_instruction(statement.verb, statement.operands, names)
       if parsed.writes_r0() { fail Problem.writes_r0 }
       @code.push(parsed)
     }
@@ -182,24 +186,24 @@ fn Parts.mark_next(edit self, take begins: Work, code_size: Size) {
 }
 
 // `set` and `jump` are shorthand for other instructions.
-fn parse_statement(verb: Str, operands: [Str], names: Names) -> Instruction {
+fn parse_instruction(verb: Str, operands: [Str], names: Names) -> Instruction {
   match verb {
     "set" => {
       [subject, value] = operands else fail Problem.operand_count
-      parse_instruction(:add, [subject, "r0", value], names)
+      parse_operands(:add, [subject, "r0", value], names)
     }
     "jump" => {
       [target] = operands else fail Problem.operand_count
-      parse_instruction(:beq, ["r0", "r0", target], names)
+      parse_operands(:beq, ["r0", "r0", target], names)
     }
     else => {
       operation = Operation.from_name(verb) else fail Problem.unknown_operation
-      parse_instruction(operation, operands, names)
+      parse_operands(operation, operands, names)
     }
   }
 }
 
-fn parse_instruction(operation: Operation, operands: [Str], names: Names) -> Instruction {
+fn parse_operands(operation: Operation, operands: [Str], names: Names) -> Instruction {
   match operation.kind {
     :calculate => {
       [subject, left, right] = operands else fail Problem.operand_count
@@ -265,7 +269,7 @@ fn parse_constant(text: Str, names: Names) -> Word {
 // A label on data is an address, so as a position it would lead to some unrelated instruction.
 fn parse_target(text: Str, names: Names) -> Word {
   position = parse_constant(text, names)
-  if text.split('+').any(term => names.get(term.trim()) is some(value) and value.is_data_label) {
+  if text.split('+').any(term => names.get(term.trim()) is some(symbol) and symbol.is_data_label) {
     fail Problem.branch_to_data
   }
 

@@ -28,13 +28,14 @@ pub data Origin { load: u32, trigger: u32, excursion: Int, row: u32, is_across: 
 type Line { arrives: Cycle = 0, last_used: Cycle = -1, origin: Origin? = none }
 
 // The lines that compete for room. Their numbers are kept together, as every lookup reads them.
-type Row { numbers: [Word; ways] = [no_line; ways], lines: [Line; ways] = [Line {}; ways] }
+type LineSet { numbers: [Word; ways] = [no_line; ways], lines: [Line; ways] = [Line {}; ways] }
   // No line is here twice.
   claim every way in 0..ways {
     every other in 0..way { @numbers[way] == no_line or @numbers[way] != @numbers[other] }
   }
 
-pub type Cache { rows: List<Row>, pub readonly latency: Latency } where rows.size.is_power_of_two()
+pub type Cache { sets: List<LineSet>, pub readonly latency: Latency }
+  where sets.size.is_power_of_two()
 
 // What a real load met. It's the first to read a line that was requested early if it has an origin.
 pub data Access { wait: Int, is_miss: Bool, origin: Origin? = none }
@@ -44,7 +45,7 @@ pub fn Cache.new(line_count: LineCount, latency: Latency) -> Cache {
   claim every load: Size { result.unread(load) == 0 }
   claim every row: Size { result.unread_for_row(row) == 0 }
 
-  Cache { rows: List.filled(line_count / ways, Row {}), latency }
+  Cache { sets: List.filled(line_count / ways, LineSet {}), latency }
 }
 
 pub inline fn Cache.read(edit self, address: Word, now: Cycle) -> Access {
@@ -67,21 +68,20 @@ pub inline fn Cache.read(edit self, address: Word, now: Cycle) -> Access {
     @unread(load) + Int(result.origin?.load == load) <= (old self).unread(load)
   }
 
-  claim every its_row: Size {
-    @unread_for_row(its_row) + Int(result.origin?.row == its_row)
-      <= (old self).unread_for_row(its_row)
+  claim every row: Size {
+    @unread_for_row(row) + Int(result.origin?.row == row) <= (old self).unread_for_row(row)
   }
 
   number = address / words_per_line
-  edit row = @rows[@row_index(number)]
-  way = row.find(number) else {
+  edit set = @sets[@set_index(number)]
+  way = set.find(number) else {
     // The line is used when it arrives, so no request that's made during the wait can evict it.
     arrives = now + @latency
-    row.replace_oldest(number, Line { arrives, last_used: arrives })
+    set.replace_oldest(number, Line { arrives, last_used: arrives })
     return Access { wait: @latency, is_miss: true }
   }
 
-  edit line = row.lines[way]
+  edit line = set.lines[way]
   line.last_used = max(now, line.arrives)
   Access { wait: line.last_used - now, is_miss: false, origin: line.origin.take() }
 }
@@ -101,7 +101,7 @@ pub inline fn Cache.request_early(edit self, address: Word, now: Cycle, origin: 
 
   number = address / words_per_line
   line = Line { arrives: now + @latency, last_used: now, origin }
-  @rows[@row_index(number)].replace_oldest(number, line)
+  @sets[@set_index(number)].replace_oldest(number, line)
 }
 
 // Returns when the address's line came or will come, or none if it has to be requested.
@@ -110,31 +110,31 @@ pub inline fn Cache.arrival(self, address: Word) -> Cycle? {
   claim terminates
 
   number = address / words_per_line
-  row = @rows[@row_index(number)]
-  row.lines[try row.find(number)].arrives
+  set = @sets[@set_index(number)]
+  set.lines[try set.find(number)].arrives
 }
 
 // Where the address's line was requested, if that was early and no real load has read it yet.
 pub spec fn Cache.origin(self, address: Word) -> Origin? {
   number = address / words_per_line
-  row = @rows[@row_index(number)]
-  row.lines[try row.find(number)].origin
+  set = @sets[@set_index(number)]
+  set.lines[try set.find(number)].origin
 }
 
 // How many lines were requested early for this load, and are still waiting to be read.
 pub spec fn Cache.unread(self, load: Int) -> Int {
   claim result >= 0
 
-  @rows.sum(row => row.lines.count(line => line.origin?.load == load))
+  @sets.sum(set => set.lines.count(line => line.origin?.load == load))
 }
 
 // The same, for a row of the table of lookups.
-pub spec fn Cache.unread_for_row(self, its_row: Int) -> Int {
+pub spec fn Cache.unread_for_row(self, row: Int) -> Int {
   opaque
 
   claim result >= 0
 
-  @rows.sum(row => row.lines.count(line => line.origin?.row == its_row))
+  @sets.sum(set => set.lines.count(line => line.origin?.row == row))
 }
 
 // Whether every line was asked for by this time.
@@ -173,9 +173,9 @@ spec fn Cache.has_set_origin(self, earlier: Cache, address: Word, origin: Origin
   }
 }
 
-inline fn Cache.row_index(self, number: Word) -> Int { Int(number) & (@rows.size - 1) }
+inline fn Cache.set_index(self, number: Word) -> Int { Int(number) & (@sets.size - 1) }
 
-inline fn Row.find(self, number: Word) -> Way? {
+inline fn LineSet.find(self, number: Word) -> Way? {
   claim never panics
   claim terminates
 
@@ -186,7 +186,7 @@ inline fn Row.find(self, number: Word) -> Way? {
   none
 }
 
-inline fn Row.replace_oldest(edit self, number: Word, line: Line) {
+inline fn LineSet.replace_oldest(edit self, number: Word, line: Line) {
   proved require @find(number) is none
 
   var oldest: Way = 0

@@ -21,7 +21,7 @@ test "the least recently used line makes room" {
   expect misses(4, [0, 1, 2, 3, 0, 4, 0, 2, 3, 1]) == [0, 1, 2, 3, 4, 1]
 }
 
-test "only lines in the same row compete" {
+test "only lines in the same set compete" {
   expect misses(8, [1, 0, 2, 4, 6, 8, 1, 0]) == [1, 0, 2, 4, 6, 8, 0]
 }
 

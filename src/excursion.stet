@@ -17,7 +17,7 @@ pub type Finding =
   | nothing
   | request(load: Size, address: Word)
   | impossible(load: Size, needs: Size)
-  | guessed
+  | guessed_branch
   | scratch_full
   | program_end
 
@@ -95,11 +95,11 @@ pub inline fn Excursion.step(
 
   // A branch on an unknown value counts as guessed. It goes as its operands' words and guesses say,
   // or as it last did if one of them has neither.
-  claim (result is :guessed)
+  claim (result is :guessed_branch)
     == (code.get(old @position) is some(next)
       and next.operation.kind is :branch
       and not (old self).knows_operands(next))
-  claim if result is :guessed {
+  claim if result is :guessed_branch {
     next = code[old @position]
     is_taken = match (old self).action_by_guess(next, guesses) {
       some(action) => action == :branch(true)
@@ -183,10 +183,10 @@ inline fn Excursion.step_blind(
   last_taken: [Bool],
   guesses: [Word?],
 ) -> Finding {
-  guessed = if guesses.is_empty() { none } else { @guessed_action(current) }
+  action = if guesses.is_empty() { none } else { @guessed_action(current) }
   match current.operation.kind {
     :calculate => {
-      guess: Word? = if guessed is some(:write(word)) { word } else { none }
+      guess: Word? = if action is some(:write(word)) { word } else { none }
       @registers[current.subject] = :unknown(needs, guess)
       :nothing
     }
@@ -196,9 +196,9 @@ inline fn Excursion.step_blind(
     }
     :store => :nothing
     :branch => {
-      taken = if guessed is some(:branch(by_guess)) { by_guess } else { last_taken[position] }
+      taken = if action is some(:branch(by_guess)) { by_guess } else { last_taken[position] }
       if taken { @position = current.constant }
-      :guessed
+      :guessed_branch
     }
     :halt => :program_end
   }
@@ -365,7 +365,7 @@ pub fn known_values_are_true(
   claim if result.0 is not (:scratch_full | :program_end) {
     next = code[old ahead.position]
     ahead.registers_fit(real)
-      and (result.0 is :guessed or ahead.position == real.position)
+      and (result.0 is :guessed_branch or ahead.position == real.position)
       and (ahead.memory_fits(memory, real)
         or (next.operation is :store and not (old ahead).knows_operands(next)))
   }

@@ -59,8 +59,8 @@ test "the scratch store fills up with different addresses only" {
 
 test "only a branch on an unknown value is guessed" {
   paths = "load r2, [100]\nhalt r0\nfar: load r2, [500]"
-  expect findings("beq r1, r0, far\n{paths}", false) == [:guessed, :request(2, 100)]
-  expect findings("beq r1, r0, far\n{paths}", true) == [:guessed, :request(4, 500)]
+  expect findings("beq r1, r0, far\n{paths}", false) == [:guessed_branch, :request(2, 100)]
+  expect findings("beq r1, r0, far\n{paths}", true) == [:guessed_branch, :request(4, 500)]
   expect findings("bne r0, r0, far\n{paths}", true) == [:request(2, 100)]
 }
 
@@ -73,7 +73,8 @@ test "a halt or a fault ends the excursion quietly" {
 fn takes(source: Str, branch: Str, last_taken: Bool, guessed: List<Word?>) -> Bool {
   paths = "load r9, [100]\nhalt r0\nfar: load r9, [500]"
   found = findings("{source}\n{branch}, far\n{paths}", last_taken, guessed)
-  [:guessed, :request(_, address)] = found.last_items(2) else panic("the branch wasn't guessed")
+  [:guessed_branch, :request(_, address)] =
+    found.last_items(2) else panic("the branch wasn't guessed")
   address == 500
 }
 

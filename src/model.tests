@@ -60,7 +60,7 @@ pub type Model {
   pub readonly tallies: List<Tally>,
   pub readonly stretches: List<Stretch> = [Stretch { kind: outside }],
   pub readonly cycles: Int = 0,
-  pub readonly guesses: Int = 0,
+  pub readonly guessed_branches: Int = 0,
   pub readonly overflows: Int = 0,
 }
 
@@ -200,8 +200,8 @@ fn Model.waste(edit self, request: Request) {
 }
 
 fn Model.fetch(edit self, held: Held, awaited: Int) {
-  rows = @settings.cache_lines / 4
-  rivals = @lines.filter(line => line.number % rows == held.number % rows)
+  sets = @settings.cache_lines / 4
+  rivals = @lines.filter(line => line.number % sets == held.number % sets)
   if rivals.size == 4 and rivals.first_where(line => line.number != awaited) is some(victim) {
     if victim.unread is some(request) { @waste(request) }
     @lines.retain(line => line.number != victim.number)
@@ -291,7 +291,7 @@ fn Model.provisional_step(edit self, edit stores: Map<Word, Cell>, awaited: Int)
       }
     }
     :beq | :bne | :blt | :bge => {
-      if missing is not none { @guesses += 1 }
+      if missing is not none { @guessed_branches += 1 }
       taken = if has_words { value == 1 } else { @taken.get(at) else false }
       if taken { @position = current.constant }
     }

@@ -526,7 +526,7 @@ inline fn Processor.run_ahead(
         @counts.loads[load].needs = needs
         if has_marks { @lookups.count_impossible(row) }
       }
-      :guessed => @counts.guessed_branches += 1
+      :guessed_branch => @counts.guessed_branches += 1
       :scratch_full => {
         @counts.scratch_overflows += 1
         return

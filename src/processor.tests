@@ -233,7 +233,7 @@ fn compare_with_model(program: Program, settings: Settings, max_steps: Size) -> 
   expect measured.baseline_cycles() == waiting.cycles
   expect measured.loads.map(tally_of) == ahead.tallies
   expect measured.loads.sum(load => load.waited) == measured.cycles() - measured.instructions
-  expect measured.guessed_branches == ahead.guesses
+  expect measured.guessed_branches == ahead.guessed_branches
   expect measured.scratch_overflows == ahead.overflows
   if not program.marks.is_empty() {
     expect processor.lookups.rows == ahead.kinds().map(kind => modeled_row(kind, ahead, waiting))

@@ -4,36 +4,6 @@ import ./counts { Counts, LoadCounts }
 import ./instruction { Instruction }
 import ./lookups { Lookups, Row, outside }
 
-table Column | align: unicode.Align {
-  at         | :right
-  load       | :left
-  runs       | :right
-  misses     | :right
-  waited     | :right
-  excursions | :right
-  paused     | :right
-  useful     | :right
-  wasted     | :right
-  impossible | :right
-  needs      | :left
-}
-
-table LookupColumn | heading: Str {
-  lookup           | "lookup"
-  count            | "count"
-  instructions     | "instructions"
-  cycles           | "cycles"
-  only_waiting     | "only waiting"
-  speed            | "speed"
-  slowest          | "slowest"
-  key              | "key"
-  useful           | "useful"
-  across           | "across"
-  wasted           | "wasted"
-  impossible       | "impossible"
-  paused           | "paused"
-}
-
 pub fn render(code: [Instruction], measured: Counts, by_kind: Lookups) -> Text {
   proved require measured.loads.size == code.size and measured.is_in_range()
 
@@ -90,33 +60,46 @@ fn figures(rows: [(Str, Int)]) -> Text {
   unicode.format_table(cells, [:left, :right])
 }
 
-fn load_table(code: [Instruction], measured: Counts) -> Text {
-  var rows: List<List<Text>> = [Column.all.map(column => "{column.name}")]
-  for position, load in measured.loads {
-    if code[position].operation is not :load { continue }
-    rows.push(Column.all.map(column => cell(column, position, code[position], load)))
-  }
-
-  unicode.format_table(rows, Column.all.map(column => column.align))
+table LoadColumn | heading: Str | align: unicode.Align {
+  at             | "at"         | :right
+  load           | "load"       | :left
+  runs           | "runs"       | :right
+  misses         | "misses"     | :right
+  waited         | "waited"     | :right
+  excursions     | "excursions" | :right
+  paused         | "paused"     | :right
+  useful         | "useful"     | :right
+  wasted         | "wasted"     | :right
+  impossible     | "impossible" | :right
+  needs          | "needs"      | :left
 }
 
-fn cell(column: Column, position: Size, load: Instruction, tally: LoadCounts) -> Text {
-  match column {
+fn load_table(code: [Instruction], measured: Counts) -> Text {
+  var lines: List<List<Text>> = [LoadColumn.all.map(column => "{column.heading}")]
+  for position, load in measured.loads {
+    if code[position].operation is :load { lines.push(load_line(position, code[position], load)) }
+  }
+
+  unicode.format_table(lines, LoadColumn.all.map(column => column.align))
+}
+
+fn load_line(position: Size, written: Instruction, load: LoadCounts) -> List<Text> {
+  LoadColumn.all.map(column => match column {
     :at => "{position}"
-    :load => load_operands(load)
-    :runs => tally.runs.with_commas()
-    :misses => tally.misses.with_commas()
-    :waited => tally.waited.with_commas()
-    :excursions => tally.excursions.with_commas()
-    :paused => tally.paused.with_commas()
-    :useful => tally.useful.with_commas()
-    :wasted => tally.wasted().with_commas()
-    :impossible => tally.impossible.with_commas()
-    :needs => match tally.needs {
+    :load => load_operands(written)
+    :runs => load.runs.with_commas()
+    :misses => load.misses.with_commas()
+    :waited => load.waited.with_commas()
+    :excursions => load.excursions.with_commas()
+    :paused => load.paused.with_commas()
+    :useful => load.useful.with_commas()
+    :wasted => load.wasted().with_commas()
+    :impossible => load.impossible.with_commas()
+    :needs => match load.needs {
       some(needed) => if needed == position { "itself" } else { "load {needed}" }
       none => ""
     }
-  }
+  })
 }
 
 // Writes them as the assembler reads them.
@@ -127,14 +110,28 @@ fn load_operands(load: Instruction) -> Text {
   "r{load.subject}, [{terms.join(" + ")}]"
 }
 
+table LookupColumn | heading: Str   | align: unicode.Align {
+  lookup           | "lookup"       | :left
+  count            | "count"        | :right
+  instructions     | "instructions" | :right
+  cycles           | "cycles"       | :right
+  only_waiting     | "only waiting" | :right
+  speed            | "speed"        | :right
+  slowest          | "slowest"      | :right
+  key              | "key"          | :right
+  useful           | "useful"       | :right
+  across           | "across"       | :right
+  wasted           | "wasted"       | :right
+  impossible       | "impossible"   | :right
+  paused           | "paused"       | :right
+}
+
 fn lookup_table(rows: [Row]) -> Text {
   var lines: List<List<Text>> = [LookupColumn.all.map(column => "{column.heading}")]
   for row in rows[outside + 1..] { lines.push(lookup_line(row, is_outside: false)) }
   lines.push(lookup_line(rows[outside], is_outside: true))
 
-  aligns: List<unicode.Align> =
-    LookupColumn.all.map(column => if column is :lookup { :left } else { :right })
-  unicode.format_table(lines, aligns)
+  unicode.format_table(lines, LookupColumn.all.map(column => column.align))
 }
 
 fn lookup_line(row: Row, is_outside: Bool) -> List<Text> {

@@ -2,6 +2,8 @@
 import ./instruction { Instruction, Registers, Word, register_count }
 import ./program { Program }
 
+part proofs/machine
+
 pub data Machine { registers: Registers, position: Size, memory: List<Word> }
 
 pub type Ending =
@@ -53,15 +55,4 @@ pub fn Machine.will_fault(self, code: [Instruction]) -> Bool {
     :load(address) | :store(address) => address >= @memory.size
     :write(_) | :branch(_) | :halt => false
   }
-}
-
-// Returns how the program ends, and the machine as it's left, on a processor with no cache and no
-// excursions. The real processor is proved against this.
-pub fn plain_run(start: Machine, code: [Instruction], max_steps: Int) -> (Ending, Machine) {
-  var state = start
-  for _ in 0..max_steps {
-    if state.step(code) is :ended(ending) { return (ending, state) }
-  }
-
-  (:out_of_steps, state)
 }

@@ -9,6 +9,8 @@ import ./mark { Mark }
 import ./scratch { Capacity }
 import ./throttle { Policy, Throttle }
 
+part proofs/processor
+
 pub data Settings {
   latency: Latency,
   cache_lines: LineCount,
@@ -534,107 +536,4 @@ inline fn Processor.run_ahead(
       :program_end => return
     }
   }
-}
-
-// Whether nothing in the processor is from later than this many instructions into its run.
-spec fn Processor.is_at(self, step: Int) -> Bool {
-  @cache.is_asked_by(step + @counts.waited)
-    and @baseline_cache.is_asked_by(step + @counts.baseline_waited)
-    and every load in @counts.loads { load.runs <= step }
-}
-
-// Whether the work that's under way could end this many instructions into the run.
-spec fn Processor.lookups_are_at(self, step: Int) -> Bool {
-  @lookups.can_end_by(step, step + @counts.waited, step + @counts.baseline_waited)
-}
-
-spec fn Processor.has_shared_out_time(self) -> Bool {
-  rows = @lookups.rows
-  rows.sum(row => row.time.instructions) == @counts.instructions
-    and rows.sum(row => row.time.cycles) == @counts.instructions + @counts.waited
-    and rows.sum(row => row.time.baseline_cycles) == @counts.instructions + @counts.baseline_waited
-}
-
-// Whether each load's counts have grown by just what the steps and the reads so far have returned.
-spec fn has_counted(counts: Counts, earlier: Counts) -> Bool {
-  steps = Excursion.step.calls
-  reads = Cache.read.calls
-  counts.loads.size == earlier.loads.size
-    and Cache.request_early.calls.size == steps.count(step => step.result is some(:request(_, _)))
-    and every position, load in counts.loads {
-      was = earlier.loads[position]
-      requests = steps.count(step => step.result is some(:request(at, _)) and at == position)
-      blocked = steps.count(step => step.result is some(:impossible(at, _)) and at == position)
-      first_reads = reads.count(access => access.result?.origin?.load == position)
-      load.requested == was.requested + requests
-        and load.impossible == was.impossible + blocked
-        and load.useful == was.useful + first_reads
-    }
-}
-
-// Whether the throttles are as the latest real load left them.
-spec fn is_as_last_load_left(throttles: [Throttle], at_first: [Throttle]) -> Bool {
-  if Processor.time_load called {
-    last Processor.time_load(left) returned _ and throttles == left.throttles
-  } else {
-    throttles == at_first
-  }
-}
-
-// Whether the processor that only waits is as the latest real load left it.
-spec fn Processor.has_last_baseline(self, at_first: Processor) -> Bool {
-  if Processor.time_load called {
-    last Processor.time_load(left) returned _
-      and @baseline_cache == left.baseline_cache
-      and @counts.baseline_waited == left.counts.baseline_waited
-  } else {
-    @baseline_cache == at_first.baseline_cache
-      and @counts.baseline_waited == at_first.counts.baseline_waited
-  }
-}
-
-// That processor's cache and its cycles of waiting, after a load that's this many steps into the
-// run. Only claims use this.
-fn baseline_after(take lines: Cache, waited: Int, address: Word, step: Int) -> (Cache, Int) {
-  require 0 <= step + waited <= Int.max_value() - lines.latency
-
-  wait = lines.read(address, step + waited).wait
-  (lines, waited + wait)
-}
-
-// Whether each load that has finished has the word that it last got as its guess, if words are
-// guessed.
-spec fn Processor.guesses_latest_words(self, at_first: [Word?]) -> Bool {
-  @guesses.size == at_first.size and every load, guess in @guesses {
-    if @guess_words and Processor.time_load(position: load) called {
-      last Processor.time_load(state: real, position: load, address: source) returned _
-        and guess == real.memory.get(source)
-    } else {
-      guess == at_first[load]
-    }
-  }
-}
-
-proof fn no_row_is_above_the_events(by_kind: Lookups, counts: Counts, at: Size) {
-  require at < by_kind.rows.size and counts.is_in_range()
-  claim if by_kind.has_shared_out_counts(counts.loads) {
-    by_kind.rows[at].requested <= counts.events()
-      and by_kind.rows[at].impossible <= counts.events()
-      and by_kind.rows[at].paused <= counts.events()
-  }
-}
-
-// A plain run's first steps are the same, whatever its limit is.
-proof fn limit_is_ignored(
-  start: Machine,
-  code: [Instruction],
-  most: Size,
-  fewer: Size,
-  step: Size,
-) {
-  require step <= fewer <= most, plain_run.given(start, code, most).reaches(step)
-  claim plain_run.given(start, code, fewer).after(step).state
-    == plain_run.given(start, code, most).after(step).state
-
-  if step > 0 { limit_is_ignored(start, code, most, fewer, step - 1) }
 }

@@ -1,4 +1,5 @@
 // Decides whether a load's miss starts an excursion. Each load in the code has its own Throttle.
+part proofs/throttle
 
 pub type Patience = Int where it >= 1, "must be at least 1"
 
@@ -71,35 +72,14 @@ pub spec fn Throttle.is_paused(self, policy: Policy) -> Bool {
 }
 
 // These two let a claim say what one call of `admit` or `credit` leaves.
-pub fn Throttle.after_miss(self, policy: Policy) -> Throttle {
+pub spec fn Throttle.after_miss(self, policy: Policy) -> Throttle {
   var next = self
   _ = next.admit(policy)
   next
 }
 
-pub fn Throttle.after_credit(self, excursion: Int) -> Throttle {
+pub spec fn Throttle.after_credit(self, excursion: Int) -> Throttle {
   var next = self
   next.credit(excursion)
   next
-}
-
-// This is never called. It proves that a load that has run out of patience sits out exactly the set
-// number of misses, whichever of its excursions are credited meanwhile, and then starts another.
-pub fn pause_is_exact(edit throttle: Throttle, policy: Policy, credited: [Int]) -> Bool {
-  proved require throttle.excursions - throttle.excused >= policy.patience
-  proved require credited.size == policy.pause
-  claim result
-
-  for passed, excursion in credited {
-    invariant if passed == 0 {
-      throttle == old throttle
-    } else {
-      throttle.pause_left == policy.pause - passed and throttle.excused == throttle.excursions
-    }
-
-    if throttle.admit(policy) { return false }
-    throttle.credit(excursion)
-  }
-
-  throttle.admit(policy)
 }

@@ -1,5 +1,6 @@
 // What a run is measured by.
 import ./cache { max_latency }
+import ./tally { Counter, Tally }
 
 // The largest Size, and so the most that --max-steps can be. That many would take years.
 pub const max_instructions = 1 << 56
@@ -14,20 +15,8 @@ pub data LoadCounts {
   misses: Int = 0,
   waited: Int = 0,      // Cycles, including those for a line that was already on its way.
   excursions: Int = 0,  // Those that its misses started.
-  paused: Int = 0,      // Misses that started none.
-
-  // These are about meeting this load provisionally, whichever load started the excursion.
-  requested: Int = 0,
-  useful: Int = 0,
-  impossible: Int = 0,
+  tally: Tally = Tally {},
   needs: Size? = none,  // The load whose word its address lacked, the last time it was impossible.
-}
-
-// Any request that no real load has read is wasted, whether its line was evicted or is still there.
-pub fn LoadCounts.wasted(self) -> Int {
-  claim @useful + result == @requested
-
-  @requested - @useful
 }
 
 pub data Counts {
@@ -51,20 +40,22 @@ pub fn Counts.baseline_cycles(self) -> Int { @instructions + @baseline_waited }
 
 pub fn Counts.is_clock_full(self) -> Bool { max(@waited, @baseline_waited) > max_waited }
 
+pub spec fn Counts.total(self, counter: Counter) -> Int {
+  @loads.sum(load => load.tally.get(counter))
+}
+
 // The misses, and the provisional instructions that were counted. Each took a cycle of waiting.
 pub spec fn Counts.events(self) -> Int {
   @loads.sum(load => load.events()) + @guessed_branches + @scratch_overflows
 }
 
-pub spec fn LoadCounts.events(self) -> Int { @misses + @requested + @impossible }
+pub spec fn LoadCounts.events(self) -> Int { @misses + @tally.requested + @tally.impossible }
 
 pub spec fn LoadCounts.adds_up(self) -> Bool {
-  0 <= @useful <= @requested
-    and 0 <= @impossible
+  @tally.is_in_range()
     and 0 <= @excursions
-    and 0 <= @paused
     and 0 <= @waited
-    and @misses == @excursions + @paused
+    and @misses == @excursions + @tally.paused
 }
 
 // No count is negative, or large enough for it or a total to overflow.

@@ -1,7 +1,7 @@
 // Follows a program's marks, and shares out a run among its kinds of lookup.
-import ./counts { LoadCounts }
 import ./instruction { Register, Word }
 import ./mark { Mark }
+import ./tally { Counter, Tally }
 
 // The row for work outside any lookup. The kinds follow it, in the order of their first marks.
 pub const outside = 0
@@ -16,19 +16,8 @@ pub data Row {
   count: Int = 0,  // Lookups begun.
   time: Time = Time {},
   slowest: Slowest? = none,
-  paused: Int = 0,  // Real misses that started no excursion.
-
-  // These are about the loads that an excursion met while it was in this row.
-  requested: Int = 0,
-  useful: Int = 0,
+  tally: Tally = Tally {},
   across: Int = 0,  // The useful requests that were made after meeting any mark.
-  impossible: Int = 0,
-}
-
-pub fn Row.wasted(self) -> Int {
-  claim @useful + result == @requested
-
-  @requested - @useful
 }
 
 pub spec fn Row.is_in_range(self) -> Bool {
@@ -36,9 +25,8 @@ pub spec fn Row.is_in_range(self) -> Bool {
     and 0 <= @time.instructions
     and 0 <= @time.cycles
     and 0 <= @time.baseline_cycles
-    and 0 <= @paused
-    and 0 <= @across <= @useful <= @requested
-    and 0 <= @impossible
+    and @tally.is_in_range()
+    and 0 <= @across <= @tally.useful
 }
 
 // Where a mark leads.
@@ -76,9 +64,7 @@ pub fn Lookups.new(marks: [Mark], code_size: Size) -> Lookups {
   claim never panics
   claim result.rows.size <= 1 + marks.size
   claim result.can_end_at(Time {})
-  claim every row in result.rows {
-    row.requested == 0 and row.useful == 0 and row.impossible == 0 and row.paused == 0
-  }
+  claim every row in result.rows { row.tally == Tally {} }
 
   var entries = List<Entry?>(), rows: List<Row> = [Row { name: "(outside)" }]
   var row_of = Map<Text, Size>()
@@ -109,7 +95,7 @@ pub fn Lookups.begin(edit self, row: Size, key: Word, now: Time) {
   proved require row < @rows.size and @can_end_at(now) and now.instructions < Int.max_value()
 
   claim never panics
-  claim @began == now and @has_counts_of(old self)
+  claim @began == now and @has_tallies_of(old self)
 
   @end(now)
   @current = row
@@ -122,7 +108,7 @@ pub fn Lookups.end(edit self, now: Time) {
   proved require @can_end_at(now)
 
   claim never panics
-  claim @began == now and @current == outside and @has_counts_of(old self)
+  claim @began == now and @current == outside and @has_tallies_of(old self)
 
   edit row = @rows[@current]
   cycles = now.cycles - @began.cycles
@@ -138,43 +124,24 @@ pub fn Lookups.end(edit self, now: Time) {
   @began = now
 }
 
-pub fn Lookups.count_request(edit self, row: Size) {
-  claim @has_gained(old self, requested: 1, useful: 0, impossible: 0, paused: 0)
-  claim every at, tally in @rows {
-    tally.requested - tally.useful
-      == (old @rows)[at].requested - (old @rows)[at].useful + Int(at == row)
+// Only a useful request can be across.
+pub inline fn Lookups.count(edit self, row: Size, counter: Counter, is_across: Bool = false) {
+  proved require row < @rows.size
+  proved require if counter is :useful { @rows[row].tally.wasted() > 0 } else { not is_across }
+
+  claim every other: Counter {
+    @total(other) == (old self).total(other) + Int(other == counter)
+  }
+
+  claim every at, earlier in old @rows {
+    @rows[at].tally.wasted() - earlier.tally.wasted()
+      == if at == row { Int(counter is :requested) - Int(counter is :useful) } else { 0 }
   }
 
   claim @is_in_same_work(old self)
 
-  @rows[row].requested += 1
-}
-
-pub fn Lookups.count_impossible(edit self, row: Size) {
-  claim @has_gained(old self, requested: 0, useful: 0, impossible: 1, paused: 0)
-  claim every at, tally in @rows {
-    tally.requested - tally.useful == (old @rows)[at].requested - (old @rows)[at].useful
-  }
-
-  claim @is_in_same_work(old self)
-
-  @rows[row].impossible += 1
-}
-
-pub fn Lookups.count_useful(edit self, row: Size, is_across: Bool) {
-  proved require row < @rows.size and @rows[row].useful < @rows[row].requested
-
-  claim @has_gained(old self, requested: 0, useful: 1, impossible: 0, paused: 0)
-
-  @rows[row].useful += 1
+  @rows[row].tally.get(counter) += 1
   @rows[row].across += Int(is_across)
-}
-
-// A miss during a pause belongs to the work that's under way, as its wait does.
-pub fn Lookups.count_paused(edit self) {
-  claim @has_gained(old self, requested: 0, useful: 0, impossible: 0, paused: 1)
-
-  @rows[@current].paused += 1
 }
 
 // Whether time has only gone forward, and a lookup that's under way has had an instruction.
@@ -188,12 +155,8 @@ pub spec fn Lookups.can_end_at(self, now: Time) -> Bool {
   @can_end_by(now.instructions, now.cycles, now.baseline_cycles)
 }
 
-// Whether the rows have the same early requests and paused misses in all as the loads do.
-pub spec fn Lookups.has_shared_out_counts(self, loads: [LoadCounts]) -> Bool {
-  @rows.sum(row => row.requested) == loads.sum(load => load.requested)
-    and @rows.sum(row => row.useful) == loads.sum(load => load.useful)
-    and @rows.sum(row => row.impossible) == loads.sum(load => load.impossible)
-    and @rows.sum(row => row.paused) == loads.sum(load => load.paused)
+pub spec fn Lookups.total(self, counter: Counter) -> Int {
+  @rows.sum(row => row.tally.get(counter))
 }
 
 // Whether no real work has begun or ended since then.
@@ -201,25 +164,8 @@ pub spec fn Lookups.is_in_same_work(self, earlier: Lookups) -> Bool {
   @began == earlier.began and @current == earlier.current and @has_marks() == earlier.has_marks()
 }
 
-spec fn Lookups.has_counts_of(self, earlier: Lookups) -> Bool {
+spec fn Lookups.has_tallies_of(self, earlier: Lookups) -> Bool {
   @rows.size == earlier.rows.size
-    and @has_gained(earlier, requested: 0, useful: 0, impossible: 0, paused: 0)
-    and every at, row in @rows {
-      row.requested == earlier.rows[at].requested and row.useful == earlier.rows[at].useful
-    }
-}
-
-// Whether the rows have just this many more early requests and paused misses in all.
-spec fn Lookups.has_gained(
-  self,
-  earlier: Lookups,
-  requested: Int,
-  useful: Int,
-  impossible: Int,
-  paused: Int,
-) -> Bool {
-  @rows.sum(row => row.requested) == earlier.rows.sum(row => row.requested) + requested
-    and @rows.sum(row => row.useful) == earlier.rows.sum(row => row.useful) + useful
-    and @rows.sum(row => row.impossible) == earlier.rows.sum(row => row.impossible) + impossible
-    and @rows.sum(row => row.paused) == earlier.rows.sum(row => row.paused) + paused
+    and every at, row in @rows { row.tally == earlier.rows[at].tally }
+    and every counter: Counter { @total(counter) == earlier.total(counter) }
 }

@@ -55,7 +55,8 @@ test "the earliest of the slowest lookups is kept" {
 
 // Each row's useful, across, wasted and impossible requests.
 fn requests_of(source: Str) -> List<(Int, Int, Int, Int)> {
-  rows_of(source).map(row => (row.useful, row.across, row.wasted(), row.impossible))
+  rows_of(source)
+    .map(row => (row.tally.useful, row.across, row.tally.wasted(), row.tally.impossible))
 }
 
 test "a request is across just if the excursion had met a mark, even the requesting load's" {
@@ -97,8 +98,8 @@ test "a useful request stays in the row that made it, whichever lookup reads its
     load r2, [101]
     halt r0
     """)
-  expect rows[1] == Row { name: "guessed", requested: 1, useful: 1, across: 1 }
-  expect rows[2].count == 1 and rows[2].requested == 0
+  expect rows[1] == Row { name: "guessed", tally: Tally { requested: 1, useful: 1 }, across: 1 }
+  expect rows[2].count == 1 and rows[2].tally.requested == 0
 }
 
 test "a miss during a pause is in the row that gets its wait, so its load's mark applies first" {
@@ -107,5 +108,5 @@ test "a miss during a pause is in the row that gets its wait, so its load's mark
   // Two fruitless excursions are followed by three paused misses, and then the run gives up.
   rows =
     rows_of(".lookup before, r0\nagain: add r1, r1, r2 + 16\n{mark}\nload r2, [r1]\njump again", 14)
-  expect rows.map(row => row.paused) == paused
+  expect rows.map(row => row.tally.paused) == paused
 }

@@ -7,7 +7,7 @@ import ./mark { Mark }
 import ./processor { Settings }
 import ./program { Program }
 
-pub data Tally {
+pub data ModelLoad {
   runs: Int = 0,
   misses: Int = 0,
   waited: Int = 0,
@@ -57,7 +57,7 @@ pub type Model {
   met: List<Text> = [],  // The kinds of the marks that the latest excursion has met.
   pub readonly fates: Map<(Text, Fate), Int> = Map(),  // How many there were for each kind.
   pub readonly memory: List<Word>,
-  pub readonly tallies: List<Tally>,
+  pub readonly loads: List<ModelLoad>,
   pub readonly stretches: List<Stretch> = [Stretch { kind: outside }],
   pub readonly cycles: Int = 0,
   pub readonly guessed_branches: Int = 0,
@@ -72,7 +72,7 @@ pub fn Model.new(program: Program, settings: Settings, runs_ahead: Bool) -> Mode
     runs_ahead,
     registers: List.filled(16, Cell { word: 0 }),
     memory: List.filled_by(program.memory_size, i => program.words.get(i) else 0),
-    tallies: List.filled(program.code.size, Tally {}),
+    loads: List.filled(program.code.size, ModelLoad {}),
   }
 }
 
@@ -145,15 +145,15 @@ fn Model.real_step(edit self) -> Ending? {
   if @marked() is some(begun) { @stretches.push(begun) }
 
   started = @cycles
-  paused_before = @tallies[at].paused
+  paused_before = @loads[at].paused
   if current.operation is :load { @wait_for(Int(value) / 16) }
-  @tallies[at].waited += @cycles - started
+  @loads[at].waited += @cycles - started
 
   @cycles += 1
   edit stretch = @stretches[@stretches.size - 1]
   stretch.instructions += 1
   stretch.cycles += @cycles - started
-  stretch.paused += @tallies[at].paused - paused_before
+  stretch.paused += @loads[at].paused - paused_before
 
   @position += 1
   match current.operation {
@@ -174,16 +174,16 @@ fn Model.real_step(edit self) -> Ending? {
 }
 
 fn Model.wait_for(edit self, number: Int) {
-  @tallies[@position].runs += 1
+  @loads[@position].runs += 1
   if not @lines.any(held => held.number == number) {
-    @tallies[@position].misses += 1
+    @loads[@position].misses += 1
     @fetch(Held { number, arrives: @cycles + @settings.latency }, number)
     if @runs_ahead and @may_run_ahead() { @run_ahead(number) }
   }
 
   held = @lines.remove(@lines.find_where(line => line.number == number) else panic("evicted"))
   if held.unread is some(request) {
-    @tallies[request.load].useful += 1
+    @loads[request.load].useful += 1
     @fates.increment(
       (request.kind, if request.marks_met > 0 { :useful_across } else { :useful_within })
     )
@@ -195,7 +195,7 @@ fn Model.wait_for(edit self, number: Int) {
 }
 
 fn Model.waste(edit self, request: Request) {
-  @tallies[request.load].wasted += 1
+  @loads[request.load].wasted += 1
   @fates.increment((request.kind, :wasted))
 }
 
@@ -223,13 +223,13 @@ fn Model.may_run_ahead(edit self) -> Bool {
 
   if (@pauses.get(at) else 0) == 0 { return true }
   @pauses.get_or_insert(at, 0) -= 1
-  @tallies[at].paused += 1
+  @loads[at].paused += 1
   false
 }
 
 fn Model.run_ahead(edit self, awaited: Int) {
   saved = (copy @registers, @position)
-  @tallies[@position].excursions += 1
+  @loads[@position].excursions += 1
   @trips.push(Trip { trigger: @position })
   @met.clear()
   @registers[@code[@position].subject] =
@@ -270,8 +270,8 @@ fn Model.provisional_step(edit self, edit stores: Map<Word, Cell>, awaited: Int)
     :halt => return false
     :load => {
       if missing is not none {
-        @tallies[at].impossible += 1
-        @tallies[at].needs = missing
+        @loads[at].impossible += 1
+        @loads[at].needs = missing
         @fates.increment((@provisional_kind(), :impossible))
       }
 

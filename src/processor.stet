@@ -7,6 +7,7 @@ import ./lookups { Lookups, Time }
 import ./machine { Ending, Machine, plain_run }
 import ./mark { Mark }
 import ./scratch { Capacity }
+import ./tally { Counter }
 import ./throttle { Policy, Throttle }
 
 part proofs/processor
@@ -41,7 +42,7 @@ pub type Processor {
   // Each miss is counted once, as an excursion that its load's throttle allowed or as paused.
   claim every position, load in @counts.loads {
     load.excursions == @throttles[position].excursions
-      and load.misses == load.excursions + load.paused
+      and load.misses == load.excursions + load.tally.paused
   }
 
   // Nothing is ever requested early for the processor that only waits.
@@ -50,15 +51,14 @@ pub type Processor {
   // The wasted count is never negative. It includes each request whose line is still unread, so
   // none can turn out useful twice.
   claim every position, load in @counts.loads {
-    0 <= load.useful <= load.requested and load.wasted() >= @cache.unread(position)
+    0 <= load.tally.useful <= load.tally.requested
+      and load.tally.wasted() >= @cache.unread(position)
   }
 
   // Each early request and each miss during a pause is in exactly one row of the table of lookups.
   // A request is useful at most once.
-  claim if @lookups.has_marks() { @lookups.has_shared_out_counts(@counts.loads) }
-  claim if @lookups.has_marks() {
-    every at, row in @lookups.rows { row.requested - row.useful >= @cache.unread_for_row(at) }
-  }
+  claim if @lookups.has_marks() { @has_shared_out_tallies() }
+  claim if @lookups.has_marks() { @waste_covers_unread_lines() }
 
   // An unread line's origin is a load, and an excursion that has really started.
   claim every address: Word {
@@ -226,10 +226,8 @@ inline fn Processor.run_steps(
   for step in 0..max_steps {
     invariant state == plain_run.given(old state, code, max_steps).after(step).state
     invariant @lookups_are_at(step) and has_marks == @lookups.has_marks()
-    invariant if has_marks { @lookups.has_shared_out_counts(@counts.loads) }
-    invariant if has_marks {
-      every at, row in @lookups.rows { row.requested - row.useful >= @cache.unread_for_row(at) }
-    }
+    invariant if has_marks { @has_shared_out_tallies() }
+    invariant if has_marks { @waste_covers_unread_lines() }
 
     invariant @is_at(step) and not @counts.is_clock_full()
     invariant has_counted(@counts, old @counts)
@@ -239,9 +237,7 @@ inline fn Processor.run_steps(
 
     position = state.position
     if has_marks { @follow_mark(state, code, step) }
-    prove if has_marks {
-      every at, row in @lookups.rows { row.requested - row.useful >= @cache.unread_for_row(at) }
-    }
+    prove if has_marks { @waste_covers_unread_lines() }
 
     match state.step(code) {
       :ran => {}
@@ -383,8 +379,8 @@ inline fn Processor.time_load(
   @counts.loads[position].runs += 1
   @counts.loads[position].waited += access.wait
   if access.origin is some(origin) {
-    @counts.loads[origin.load].useful += 1
-    if has_marks { @lookups.count_useful(origin.row, origin.is_across) }
+    @counts.loads[origin.load].tally.useful += 1
+    if has_marks { @lookups.count(origin.row, :useful, origin.is_across) }
     @throttles[origin.trigger].credit(origin.excursion)
   }
 
@@ -402,8 +398,8 @@ inline fn Processor.time_load(
       @run_ahead(state, code, position, now, now + access.wait, has_marks, guess_words: false)
     }
   } else {
-    @counts.loads[position].paused += 1
-    if has_marks { @lookups.count_paused() }
+    @counts.loads[position].tally.paused += 1
+    if has_marks { @lookups.count(@lookups.current, :paused) }
   }
 }
 
@@ -488,12 +484,8 @@ inline fn Processor.run_ahead(
     invariant has_counted(@counts, old @counts)
     invariant @cache.is_asked_by(arrives)
     invariant row < @lookups.rows.size and @lookups.is_in_same_work(old @lookups)
-    invariant if has_marks { @lookups.has_shared_out_counts(@counts.loads) }
-    invariant if has_marks {
-      every at, tally in @lookups.rows {
-        tally.requested - tally.useful >= @cache.unread_for_row(at)
-      }
-    }
+    invariant if has_marks { @has_shared_out_tallies() }
+    invariant if has_marks { @waste_covers_unread_lines() }
 
     invariant every address: Word {
       if @cache.has_arrived(address, arrives - 1) {
@@ -520,13 +512,13 @@ inline fn Processor.run_ahead(
         }
 
         @cache.request_early(address, now, origin)
-        @counts.loads[load].requested += 1
-        if has_marks { @lookups.count_request(row) }
+        @counts.loads[load].tally.requested += 1
+        if has_marks { @lookups.count(row, :requested) }
       }
       :impossible(load, needs) => {
-        @counts.loads[load].impossible += 1
+        @counts.loads[load].tally.impossible += 1
         @counts.loads[load].needs = needs
-        if has_marks { @lookups.count_impossible(row) }
+        if has_marks { @lookups.count(row, :impossible) }
       }
       :guessed_branch => @counts.guessed_branches += 1
       :scratch_full => {

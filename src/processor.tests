@@ -2,9 +2,10 @@ import random
 import ./assembler
 import ./counts { LoadCounts, max_waited }
 import ./lookups { Row, Slowest }
-import ./model { Fate, Model, Tally }
+import ./model { Fate, Model, ModelLoad }
 import ./program { Program }
 import ./samples
+import ./tally { Tally }
 
 pub const small = Settings {
   latency: 20,
@@ -56,46 +57,54 @@ test "only instructions that were carried out are counted" {
 test "independent loads share one wait" {
   measured = measure("load r1, [0]\nload r2, [100]\nload r3, [200]\nhalt r3")
   expect measured.cycles() == 4 + 20 and measured.baseline_cycles() == 4 + 60
-  expect measured.loads[each(1, 2)] == LoadCounts { runs: 1, requested: 1, useful: 1 }
+  expect measured.loads[each(1, 2)]
+    == LoadCounts { runs: 1, tally: Tally { requested: 1, useful: 1 } }
 }
 
 test "dependent loads wait one after the other" {
   measured = measure(".words 100\nload r1, [0]\nload r2, [r1]\nhalt r2")
   expect measured.cycles() == 3 + 40 and measured.baseline_cycles() == 3 + 40
-  expect measured.loads[1]
-    == LoadCounts { runs: 1, misses: 1, waited: 20, excursions: 1, impossible: 1, needs: 0 }
+  expect measured.loads[1] == LoadCounts {
+    runs: 1,
+    misses: 1,
+    waited: 20,
+    excursions: 1,
+    tally: Tally { impossible: 1 },
+    needs: 0,
+  }
 }
 
 test "a load's wait for a line that's already on its way is counted, though it's no miss" {
   // The excursion's guess takes it three instructions longer to reach the last load.
   detour = "set r3, 1\n".repeat(3)
   measured = measure("load r1, [0]\nbeq r1, r0, last\n{detour}last: load r2, [100]\nhalt r2")
-  expect measured.loads[5] == LoadCounts { runs: 1, waited: 3, requested: 1, useful: 1 }
+  expect measured.loads[5]
+    == LoadCounts { runs: 1, waited: 3, tally: Tally { requested: 1, useful: 1 } }
 }
 
 test "a wrong guess wastes a request" {
   measured = measure("load r1, [0]\nbeq r1, r0, done\nload r2, [100]\ndone: halt r2")
   expect measured.guessed_branches == 1
-  expect measured.loads[2].wasted() == 1 and measured.loads[2].useful == 0
+  expect measured.loads[2].tally.wasted() == 1 and measured.loads[2].tally.useful == 0
 }
 
 test "a request that's evicted before its load is wasted" {
   loads = List.filled_by(5, i => "load r1, [{i * 16}]\n").join("")
   measured = measure("{loads}halt r1", Settings { ..small, cache_lines: 4 })
-  expect measured.loads[1].wasted() == 1 and measured.loads[1].misses == 1
+  expect measured.loads[1].tally.wasted() == 1 and measured.loads[1].misses == 1
 }
 
 test "an excursion runs one instruction fewer than the latency" {
   padding = each(18, 19)
   measured = measure("load r1, [0]\n{"set r2, 1\n".repeat(padding)}load r3, [100]\nhalt r3")
-  expect measured.loads[padding + 1].requested == if padding == 18 { 1 } else { 0 }
+  expect measured.loads[padding + 1].tally.requested == if padding == 18 { 1 } else { 0 }
 }
 
 test "a full scratch store ends an excursion" {
   source = "load r1, [0]\nstore r1, [1]\nstore r1, [2]\nload r2, [100]\nhalt r2"
-  expect measure(source).loads[3].useful == 1
+  expect measure(source).loads[3].tally.useful == 1
   cramped = measure(source, Settings { ..small, scratch_words: 1 })
-  expect cramped.scratch_overflows == 1 and cramped.loads[3].requested == 0
+  expect cramped.scratch_overflows == 1 and cramped.loads[3].tally.requested == 0
 }
 
 test "provisional stores and registers are thrown away" {
@@ -131,9 +140,9 @@ test "a load whose excursions find nothing pauses, while one that helps others g
     halt r1
     """)
   expect measured.loads[1]
-    == LoadCounts { runs: 10, misses: 10, waited: 200, excursions: 4, paused: 6 }
+    == LoadCounts { runs: 10, misses: 10, waited: 200, excursions: 4, tally: Tally { paused: 6 } }
   expect measured.loads[22] == LoadCounts { runs: 10, misses: 10, waited: 200, excursions: 10 }
-  expect measured.loads[23] == LoadCounts { runs: 10, requested: 10, useful: 10 }
+  expect measured.loads[23] == LoadCounts { runs: 10, tally: Tally { requested: 10, useful: 10 } }
 }
 
 const guessing = Settings { ..small, policy: Policy { patience: 1, pause: 0 }, guess_words: true }
@@ -164,7 +173,7 @@ fn guesses_seven(addresses: [Int], words: [Int], settings: Settings = guessing) 
       """,
     settings,
   )
-  measured.loads[measured.loads.size - 1].requested == 1
+  measured.loads[measured.loads.size - 1].tally.requested == 1
 }
 
 test "a guess is the load's latest word, and never the one that's being waited for" {
@@ -181,16 +190,16 @@ test "a load's word is remembered after a hit, and after a miss in a pause" {
   expect guesses_seven([100, 200, 300], [1, 7, 1], impatient)
 }
 
-fn tally_of(load: LoadCounts) -> Tally {
-  Tally {
+fn as_model_load(load: LoadCounts) -> ModelLoad {
+  ModelLoad {
     runs: load.runs,
     misses: load.misses,
     waited: load.waited,
     excursions: load.excursions,
-    paused: load.paused,
-    useful: load.useful,
-    wasted: load.wasted(),
-    impossible: load.impossible,
+    paused: load.tally.paused,
+    useful: load.tally.useful,
+    wasted: load.tally.wasted(),
+    impossible: load.tally.impossible,
     needs: load.needs,
   }
 }
@@ -213,11 +222,13 @@ fn modeled_row(kind: Str, ahead: Model, waiting: Model) -> Row {
       baseline_cycles: waiting.stretches.filter(one => one.kind == kind).sum(one => one.cycles),
     },
     slowest: slowest.map(one => Slowest { cycles: one.cycles, key: one.key }),
-    paused: own.sum(stretch => stretch.paused),
-    requested: count_fates(ahead, kind, [:useful_within, :useful_across, :wasted]),
-    useful: count_fates(ahead, kind, [:useful_within, :useful_across]),
+    tally: Tally {
+      paused: own.sum(stretch => stretch.paused),
+      requested: count_fates(ahead, kind, [:useful_within, :useful_across, :wasted]),
+      useful: count_fates(ahead, kind, [:useful_within, :useful_across]),
+      impossible: count_fates(ahead, kind, [:impossible]),
+    },
     across: count_fates(ahead, kind, [:useful_across]),
-    impossible: count_fates(ahead, kind, [:impossible]),
   }
 }
 
@@ -231,7 +242,7 @@ fn compare_with_model(program: Program, settings: Settings, max_steps: Size) -> 
   measured = processor.counts
   expect measured.cycles() == ahead.cycles
   expect measured.baseline_cycles() == waiting.cycles
-  expect measured.loads.map(tally_of) == ahead.tallies
+  expect measured.loads.map(as_model_load) == ahead.loads
   expect measured.loads.sum(load => load.waited) == measured.cycles() - measured.instructions
   expect measured.guessed_branches == ahead.guessed_branches
   expect measured.scratch_overflows == ahead.overflows
@@ -256,10 +267,10 @@ test "a random program's state and counts match the plain model's" (seed: u32) {
 
 test "the random programs reach every count" {
   runs = List.filled_by(100, seed => compare_sample(seed))
-  expect runs.count(run => run.loads.any(load => load.useful > 0)) >= 20
-  expect runs.count(run => run.loads.any(load => load.wasted() > 0)) >= 20
-  expect runs.count(run => run.loads.any(load => load.impossible > 0)) >= 20
-  expect runs.count(run => run.loads.any(load => load.paused > 0)) >= 20
+  expect runs.count(run => run.loads.any(load => load.tally.useful > 0)) >= 20
+  expect runs.count(run => run.loads.any(load => load.tally.wasted() > 0)) >= 20
+  expect runs.count(run => run.loads.any(load => load.tally.impossible > 0)) >= 20
+  expect runs.count(run => run.loads.any(load => load.tally.paused > 0)) >= 20
   expect runs.count(run => run.guessed_branches > 0) >= 20
   expect runs.count(run => run.scratch_overflows > 0) >= 10
 }
@@ -312,7 +323,7 @@ test "a long run that never settles matches the plain model" {
   policy = Policy { patience: 2, pause: 20 }
   settings = Settings { ..small, latency: 8, policy, guess_words: each(false, true) }
   measured = compare_with_model(program, settings, 100_000)
-  expect measured.loads.sum(load => load.useful) > 100 and measured.guessed_branches > 100
+  expect measured.loads.sum(load => load.tally.useful) > 100 and measured.guessed_branches > 100
 }
 
 // The run passes each of these times, which would take too long to reach by running.
@@ -403,5 +414,5 @@ test "a miss during a pause is in its row, even if it fills the clock" {
   Run { ending, processor, .. } = run_program(program, small, 1000, max_waited - 3 * small.latency)
   expect ending == :out_of_steps
   expect processor.counts.is_clock_full() and processor.counts.loads[0].misses == 4
-  expect processor.counts.loads[0].paused == 2 and processor.lookups.rows[1].paused == 2
+  expect processor.counts.loads[0].tally.paused == 2 and processor.lookups.rows[1].tally.paused == 2
 }

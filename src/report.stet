@@ -39,19 +39,19 @@ fn totals(measured: Counts) -> Text {
 
   claim never panics
 
-  proof total_fits(measured, load => load.useful)
-  proof total_fits(measured, load => load.requested - load.useful)
-  proof total_fits(measured, load => load.impossible)
+  proof total_fits(measured, load => load.tally.useful)
+  proof total_fits(measured, load => load.tally.requested - load.tally.useful)
+  proof total_fits(measured, load => load.tally.impossible)
   proof total_fits(measured, load => load.excursions)
-  proof total_fits(measured, load => load.paused)
+  proof total_fits(measured, load => load.tally.paused)
   figures([
-    ("Useful early requests", measured.loads.sum(load => load.useful)),
-    ("Wasted early requests", measured.loads.sum(load => load.wasted())),
-    ("Impossible early requests", measured.loads.sum(load => load.impossible)),
+    ("Useful early requests", measured.loads.sum(load => load.tally.useful)),
+    ("Wasted early requests", measured.loads.sum(load => load.tally.wasted())),
+    ("Impossible early requests", measured.loads.sum(load => load.tally.impossible)),
     ("Excursions", measured.loads.sum(load => load.excursions)),
     ("  ended by a full scratch store", measured.scratch_overflows),
     ("  branches guessed", measured.guessed_branches),
-    ("Misses during a pause", measured.loads.sum(load => load.paused)),
+    ("Misses during a pause", measured.loads.sum(load => load.tally.paused)),
   ])
 }
 
@@ -91,10 +91,10 @@ fn load_line(position: Size, written: Instruction, load: LoadCounts) -> List<Tex
     :misses => load.misses.with_commas()
     :waited => load.waited.with_commas()
     :excursions => load.excursions.with_commas()
-    :paused => load.paused.with_commas()
-    :useful => load.useful.with_commas()
-    :wasted => load.wasted().with_commas()
-    :impossible => load.impossible.with_commas()
+    :paused => load.tally.paused.with_commas()
+    :useful => load.tally.useful.with_commas()
+    :wasted => load.tally.wasted().with_commas()
+    :impossible => load.tally.impossible.with_commas()
     :needs => match load.needs {
       some(needed) => if needed == position { "itself" } else { "load {needed}" }
       none => ""
@@ -144,11 +144,11 @@ fn lookup_line(row: Row, is_outside: Bool) -> List<Text> {
     :speed => speed(row.time.cycles, row.time.baseline_cycles) else "-"
     :slowest => row.slowest.map(slowest => slowest.cycles.with_commas()) else "-"
     :key => row.slowest.map(slowest => "{slowest.key}") else "-"
-    :useful => row.useful.with_commas()
+    :useful => row.tally.useful.with_commas()
     :across => row.across.with_commas()
-    :wasted => row.wasted().with_commas()
-    :impossible => row.impossible.with_commas()
-    :paused => row.paused.with_commas()
+    :wasted => row.tally.wasted().with_commas()
+    :impossible => row.tally.impossible.with_commas()
+    :paused => row.tally.paused.with_commas()
   })
 }
 

@@ -5,6 +5,7 @@ import ./machine { Ending }
 import ./processor { Run, Settings, run_program }
 import ./program { Program }
 import ./samples
+import ./tally { Tally }
 
 test "a load is shown as it would be written" {
   operands = each("r1, [0]", "r2, [r3]", "r2, [r3 + -1]", "r15, [r3 + r4 + 64]")
@@ -19,10 +20,7 @@ test "each count is in its own column, and in its own total" {
     misses: 30,
     waited: 1700,
     excursions: 10,
-    paused: 20,
-    requested: 90,
-    useful: 40,
-    impossible: 60,
+    tally: Tally { paused: 20, requested: 90, useful: 40, impossible: 60 },
     needs: 2,
   }
 
@@ -31,10 +29,7 @@ test "each count is in its own column, and in its own total" {
     misses: 3,
     waited: 300,
     excursions: 1,
-    paused: 2,
-    requested: 9,
-    useful: 4,
-    impossible: 6,
+    tally: Tally { paused: 2, requested: 9, useful: 4, impossible: 6 },
     needs: 2,
   }
 
@@ -74,11 +69,8 @@ test "a kind's counts have commas, but its speed and its key don't" {
     count: 1001,
     time: Time { instructions: 2002, cycles: 3000, baseline_cycles: 4_000_000 },
     slowest: Slowest { cycles: 1005, key: 0xffff_ffff },
-    requested: 16_000,
-    useful: 7000,
+    tally: Tally { requested: 16_000, useful: 7000, impossible: 8000, paused: 10_000 },
     across: 6000,
-    impossible: 8000,
-    paused: 10_000,
   }
 
   expect lookup_table([Row { name: "(outside)" }, title]) == """

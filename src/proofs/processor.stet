@@ -13,6 +13,17 @@ spec fn Processor.lookups_are_at(self, step: Int) -> Bool {
   @lookups.can_end_by(step, step + @counts.waited, step + @counts.baseline_waited)
 }
 
+// Whether the rows have the same tallies in all as the loads do.
+spec fn Processor.has_shared_out_tallies(self) -> Bool {
+  every counter: Counter { @lookups.total(counter) == @counts.total(counter) }
+}
+
+// Whether each row's waste includes all its requests whose lines are still unread. If so, none of
+// them can turn out useful twice.
+spec fn Processor.waste_covers_unread_lines(self) -> Bool {
+  every at, row in @lookups.rows { row.tally.wasted() >= @cache.unread_for_row(at) }
+}
+
 spec fn Processor.has_shared_out_time(self) -> Bool {
   rows = @lookups.rows
   rows.sum(row => row.time.instructions) == @counts.instructions
@@ -31,9 +42,9 @@ spec fn has_counted(counts: Counts, earlier: Counts) -> Bool {
       requests = steps.count(step => step.result is some(:request(at, _)) and at == position)
       blocked = steps.count(step => step.result is some(:impossible(at, _)) and at == position)
       first_reads = reads.count(access => access.result?.origin?.load == position)
-      load.requested == was.requested + requests
-        and load.impossible == was.impossible + blocked
-        and load.useful == was.useful + first_reads
+      load.tally.requested == was.tally.requested + requests
+        and load.tally.impossible == was.tally.impossible + blocked
+        and load.tally.useful == was.tally.useful + first_reads
     }
 }
 
@@ -83,10 +94,10 @@ spec fn Processor.guesses_latest_words(self, at_first: [Word?]) -> Bool {
 
 proof fn no_row_is_above_the_events(by_kind: Lookups, counts: Counts, at: Size) {
   require at < by_kind.rows.size and counts.is_in_range()
-  claim if by_kind.has_shared_out_counts(counts.loads) {
-    by_kind.rows[at].requested <= counts.events()
-      and by_kind.rows[at].impossible <= counts.events()
-      and by_kind.rows[at].paused <= counts.events()
+  claim every counter: Counter {
+    if by_kind.total(counter) == counts.total(counter) {
+      by_kind.rows[at].tally.get(counter) <= counts.events()
+    }
   }
 }
 

@@ -1,13 +1,11 @@
 // Follows a program's marks, and shares out a run among its kinds of lookup.
+import ./clock { Time }
 import ./instruction { Register, Word }
 import ./mark { Mark }
 import ./tally { Counter, Tally }
 
 // The row for work outside any lookup. The kinds follow it, in the order of their first marks.
 pub const outside = 0
-
-// How long a part of a run took.
-pub data Time { instructions: Int = 0, cycles: Int = 0, baseline_cycles: Int = 0 }
 
 pub data Slowest { cycles: Int, key: Word }
 
@@ -21,12 +19,7 @@ pub data Row {
 }
 
 pub spec fn Row.is_in_range(self) -> Bool {
-  0 <= @count
-    and 0 <= @time.instructions
-    and 0 <= @time.cycles
-    and 0 <= @time.baseline_cycles
-    and @tally.is_in_range()
-    and 0 <= @across <= @tally.useful
+  0 <= @count and @time.is_in_range() and @tally.is_in_range() and 0 <= @across <= @tally.useful
 }
 
 // Where a mark leads.
@@ -49,9 +42,7 @@ pub type Lookups {
   claim every row in @rows { row.is_in_range() }
 
   // All the time before the work that's under way is in exactly one row.
-  claim @rows.sum(row => row.time.instructions) == @began.instructions
-  claim @rows.sum(row => row.time.cycles) == @began.cycles
-  claim @rows.sum(row => row.time.baseline_cycles) == @began.baseline_cycles
+  claim @began.is_in_range() and @has_shared_out(@began)
 
   // No lookup is counted without a real instruction of its own.
   claim every at, row in @rows {
@@ -92,7 +83,7 @@ pub inline fn Lookups.entry_at(self, position: Size) -> Entry? { try @entries.ge
 
 // Ends the work that's under way, and begins work in this row. `now` is the whole run so far.
 pub fn Lookups.begin(edit self, row: Size, key: Word, now: Time) {
-  proved require row < @rows.size and @can_end_at(now) and now.instructions < Int.max_value()
+  proved require row < @rows.size and @can_end_at(now)
 
   claim never panics
   claim @began == now and @has_tallies_of(old self)
@@ -111,12 +102,11 @@ pub fn Lookups.end(edit self, now: Time) {
   claim @began == now and @current == outside and @has_tallies_of(old self)
 
   edit row = @rows[@current]
-  cycles = now.cycles - @began.cycles
-  row.time.instructions += now.instructions - @began.instructions
-  row.time.cycles += cycles
-  row.time.baseline_cycles += now.baseline_cycles - @began.baseline_cycles
+  taken = now.since(@began)
+  row.time = row.time.plus(taken)
 
   // The earliest wins a tie.
+  cycles = taken.cycles()
   was_as_slow = row.slowest is some(slowest) and slowest.cycles >= cycles
   if @current != outside and not was_as_slow { row.slowest = Slowest { cycles, key: @key } }
 
@@ -145,14 +135,17 @@ pub inline fn Lookups.count(edit self, row: Size, counter: Counter, is_across: B
 }
 
 // Whether time has only gone forward, and a lookup that's under way has had an instruction.
-pub spec fn Lookups.can_end_by(self, instructions: Int, cycles: Int, baseline_cycles: Int) -> Bool {
-  @began.instructions + Int(@current != outside) <= instructions
-    and @began.cycles <= cycles
-    and @began.baseline_cycles <= baseline_cycles
+pub spec fn Lookups.can_end_at(self, now: Time) -> Bool {
+  now.is_in_range()
+    and now.has_reached(@began)
+    and (@current == outside or @began.instructions < now.instructions)
 }
 
-pub spec fn Lookups.can_end_at(self, now: Time) -> Bool {
-  @can_end_by(now.instructions, now.cycles, now.baseline_cycles)
+// Whether the rows' times add up to this.
+pub spec fn Lookups.has_shared_out(self, time: Time) -> Bool {
+  @rows.sum(row => row.time.instructions) == time.instructions
+    and @rows.sum(row => row.time.waited) == time.waited
+    and @rows.sum(row => row.time.baseline_waited) == time.baseline_waited
 }
 
 pub spec fn Lookups.total(self, counter: Counter) -> Int {

@@ -20,8 +20,8 @@ test "kinds are in the order of their first marks, whichever runs first" {
 
 test "a marked load's wait belongs to what it begins, and its key is read before it" {
   rows = rows_of("set r1, 7\n.lookup a, r1\nload r1, [r1]\n.done\nhalt r1")
-  expect rows[0].time == Time { instructions: 2, cycles: 2, baseline_cycles: 2 }
-  expect rows[1].time == Time { instructions: 1, cycles: 21, baseline_cycles: 21 }
+  expect rows[0].time == Time { instructions: 2 }
+  expect rows[1].time == Time { instructions: 1, waited: 20, baseline_waited: 20 }
   expect rows[1].slowest == Slowest { cycles: 21, key: 7 }
 }
 

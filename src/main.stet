@@ -4,7 +4,7 @@ import io
 import system
 import ./assembler
 import ./cache { Latency, LineCount }
-import ./counts { Counts, max_instructions }
+import ./clock { Time, max_instructions }
 import ./machine { Ending, Machine }
 import ./processor { Processor, Settings }
 import ./program { Program }
@@ -46,13 +46,13 @@ fn print(text: Str) {
   io.write_stdout(text) catch e { fail Failure.output_lost("the output is incomplete: {e}") }
 }
 
-fn stop_reason(ending: Ending, measured: Counts) -> Text? {
+fn stop_reason(ending: Ending, time: Time) -> Text? {
   match ending {
     :halted(_) => none
     :bad_address(position, address) =>
       "instruction {position} used address {address}, which is outside memory"
     :no_instruction(position) => "there is no instruction {position}"
-    :out_of_steps if measured.is_clock_full() => "the program didn't halt before the clock ran out"
+    :out_of_steps if time.fills_clock() => "the program didn't halt before the clock ran out"
     :out_of_steps => "the program didn't halt within --max-steps"
   }
 }
@@ -77,7 +77,9 @@ fn run(file: cli.File, options: RunOptions) {
   // What was counted is worth seeing even if the program didn't halt.
   answer = if ending is :halted(word) { "{word}" } else { "none" }
   print("Answer: {answer}\n\n{report.render(loaded.code, emulated.counts, emulated.lookups)}")
-  if stop_reason(ending, emulated.counts) is some(reason) { fail Failure.program_stopped(reason) }
+  if stop_reason(ending, emulated.counts.time) is some(reason) {
+    fail Failure.program_stopped(reason)
+  }
 }
 
 fn assemble(source: cli.File, out: Path) {

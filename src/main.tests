@@ -1,7 +1,7 @@
 // Helpers that run the real main on a simulated machine. The tests that use them are in commands/,
 // with a file for each subject.
 import server/scenarios { CommandResult, run_command, write_file }
-import ./counts { max_waited }
+import ./clock { max_waited }
 
 // `load r1, [0]` and `halt r1`, with 42 in the only word of memory.
 pub const answer: List<u8> = concat([
@@ -45,6 +45,6 @@ pub fn line_of(printed: Str, label: Str) -> Text {
 }
 
 test "a run that fills the clock isn't blamed on --max-steps" {
-  full = Counts { ..Counts.new(0), waited: max_waited + 1 }
+  full = Time { waited: max_waited + 1 }
   expect stop_reason(:out_of_steps, full) == "the program didn't halt before the clock ran out"
 }

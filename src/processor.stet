@@ -1,9 +1,10 @@
 // Steps the machine, works out how long its loads take, and runs ahead while they wait.
 import ./cache { Cache, Cycle, Latency, LineCount, Origin }
-import ./counts { Counts, max_instructions, no_count_is_above_the_events }
+import ./clock { Time, max_instructions }
+import ./counts { Counts, no_count_is_above_the_events }
 import ./excursion { Excursion, guess_at }
 import ./instruction { Instruction, Word }
-import ./lookups { Lookups, Time }
+import ./lookups { Lookups }
 import ./machine { Ending, Machine, plain_run }
 import ./mark { Mark }
 import ./scratch { Capacity }
@@ -75,8 +76,10 @@ pub fn Processor.new(settings: Settings, code_size: Size, marks: [Mark] = []) ->
   require every each_mark in marks { each_mark.position < code_size }
 
   claim never panics
-  claim result.lookups_are_at(0)
-  claim result.is_at(0) and result.counts.instructions == 0 and not result.counts.is_clock_full()
+  claim result.lookups.can_end_at(result.counts.time)
+  claim result.is_at(0)
+    and result.counts.time.instructions == 0
+    and not result.counts.time.fills_clock()
   claim result.policy == settings.policy and result.throttles.size == code_size
   claim every throttle in result.throttles { throttle.is_fresh() }
   claim result.guess_words == settings.guess_words
@@ -102,10 +105,11 @@ pub fn Processor.run(
   code: [Instruction],
   max_steps: Size,
 ) -> Ending {
-  require @counts.instructions == 0  // The clock starts at zero, so a Processor is for one run.
+  // The clock starts at zero, so a Processor is for one run.
+  require @counts.time.instructions == 0
   require code.size == @throttles.size
-  require not @counts.is_clock_full()
-  proved require @is_at(0) and @lookups_are_at(0)
+  require not @counts.time.fills_clock()
+  proved require @is_at(0) and @lookups.can_end_at(@counts.time)
 
   // No code, however wild, makes an index miss or a count overflow.
   claim never panics
@@ -115,14 +119,14 @@ pub fn Processor.run(
   claim (result, state) == plain_run(
     old state,
     code,
-    if @counts.is_clock_full() { @counts.instructions } else { max_steps },
+    if @counts.time.fills_clock() { @counts.time.instructions } else { max_steps },
   )
 
   // However long the program runs, neither its excursions nor their counts need more memory.
   claim never allocates
 
   // However the run stops, each real instruction and each cycle is in exactly one row.
-  claim @has_shared_out_time()
+  claim @lookups.has_shared_out(@counts.time)
 
   // Nothing else touches the processor, so the claims on run_steps are about the whole run.
   claim Processor.run_steps.calls.size == 1
@@ -144,16 +148,18 @@ inline fn Processor.run_steps(
   max_steps: Size,
   has_marks: Bool,
 ) -> Ending {
-  proved require @counts.instructions == 0 and not @counts.is_clock_full()
+  proved require @counts.time.instructions == 0 and not @counts.time.fills_clock()
   proved require code.size == @throttles.size
-  proved require @is_at(0) and @lookups_are_at(0) and has_marks == @lookups.has_marks()
+  proved require @is_at(0)
+    and @lookups.can_end_at(@counts.time)
+    and has_marks == @lookups.has_marks()
 
   claim never panics
-  claim @has_shared_out_time()
+  claim @lookups.has_shared_out(@counts.time)
   claim (result, state) == plain_run(
     old state,
     code,
-    if @counts.is_clock_full() { @counts.instructions } else { max_steps },
+    if @counts.time.fills_clock() { @counts.time.instructions } else { max_steps },
   )
 
   // The only addresses that reach a cache are a real load's, and the one that an excursion's step
@@ -201,9 +207,11 @@ inline fn Processor.run_steps(
   }
 
   // No excursion or guess changes the instructions, which are the real steps less any that faults.
-  claim @counts.instructions
+  claim @counts.time.instructions
     == Machine.step.calls.size - Int(result is :bad_address(_, _) | :no_instruction(_))
-  claim if result is :out_of_steps { @counts.instructions == max_steps or @counts.is_clock_full() }
+  claim if result is :out_of_steps {
+    @counts.time.instructions == max_steps or @counts.time.fills_clock()
+  }
 
   // Or the cycles when only waiting. Those follow from each real load's address and place in the
   // run.
@@ -225,11 +233,11 @@ inline fn Processor.run_steps(
 
   for step in 0..max_steps {
     invariant state == plain_run.given(old state, code, max_steps).after(step).state
-    invariant @lookups_are_at(step) and has_marks == @lookups.has_marks()
+    invariant @lookups.can_end_at(@time_at(step)) and has_marks == @lookups.has_marks()
     invariant if has_marks { @has_shared_out_tallies() }
     invariant if has_marks { @waste_covers_unread_lines() }
 
-    invariant @is_at(step) and not @counts.is_clock_full()
+    invariant @is_at(step) and not @counts.time.fills_clock()
     invariant has_counted(@counts, old @counts)
     invariant is_as_last_load_left(@throttles, old @throttles)
     invariant @guesses_latest_words(old @guesses)
@@ -247,7 +255,7 @@ inline fn Processor.run_steps(
 
         // The load has only now finished, so its own excursion couldn't guess this word.
         if @guess_words { @guesses[position] = state.memory[address] }
-        if @counts.is_clock_full() {
+        if @counts.time.fills_clock() {
           proof limit_is_ignored(old state, code, max_steps, step + 1, step + 1)
           prove state == plain_run.given(old state, code, step + 1).after(step + 1).state
           prove plain_run(old state, code, step + 1) == (:out_of_steps, state)
@@ -268,30 +276,25 @@ inline fn Processor.run_steps(
 }
 
 inline fn Processor.follow_mark(edit self, state: Machine, code: [Instruction], step: Size) {
-  proved require @lookups_are_at(step)
+  proved require @lookups.can_end_at(@time_at(step))
 
   if @lookups.entry_at(state.position) is some(entry) and not state.will_fault(code) {
     @lookups.begin(entry.row, state.registers[entry.key], @time_at(step))
   }
 }
 
-// The time that the run has taken, if it's this many instructions in.
-fn Processor.time_at(self, step: Size) -> Time {
-  Time {
-    instructions: step,
-    cycles: step + @counts.waited,
-    baseline_cycles: step + @counts.baseline_waited,
-  }
-}
+// The time this many instructions into the run. The loop's `step` is their only count until it
+// stops.
+fn Processor.time_at(self, step: Size) -> Time { Time { ..@counts.time, instructions: step } }
 
 // A lookup that's under way counts as far as it got.
 fn Processor.stop_at(edit self, step: Size) {
-  proved require @lookups_are_at(step)
+  proved require @lookups.can_end_at(@time_at(step))
 
   claim never panics
-  claim @has_shared_out_time() and @counts.instructions == step
+  claim @lookups.has_shared_out(@counts.time) and @counts.time.instructions == step
 
-  @counts.instructions = step
+  @counts.time.instructions = step
   @lookups.end(@time_at(step))
 }
 
@@ -301,22 +304,24 @@ inline fn Processor.time_load(
   code: [Instruction],
   position: Size,
   address: Word,
-  step: Int,
+  step: Size,
   has_marks: Bool,
 ) {
-  proved require position < code.size == @throttles.size and 0 <= step < max_instructions
-  proved require @is_at(step) and not @counts.is_clock_full() and has_marks == @lookups.has_marks()
+  proved require position < code.size == @throttles.size and step < max_instructions
+  proved require @is_at(step)
+    and not @counts.time.fills_clock()
+    and has_marks == @lookups.has_marks()
 
   claim never panics
   claim @is_at(step + 1) and @counts.is_in_range()
   claim @lookups.is_in_same_work(old @lookups)
-  claim @counts.waited >= old @counts.waited
-    and @counts.baseline_waited >= old @counts.baseline_waited
+  claim @counts.time.waited >= old @counts.time.waited
+    and @counts.time.baseline_waited >= old @counts.time.baseline_waited
   claim has_counted(@counts, old @counts)
 
   // The processor that only waits sees this load, and nothing of any excursion.
-  claim (@baseline_cache, @counts.baseline_waited)
-    == baseline_after(old @baseline_cache, old @counts.baseline_waited, address, step)
+  claim (@baseline_cache, @counts.time.baseline_waited)
+    == baseline_after(old @baseline_cache, old @counts.time.baseline_waited, address, step)
 
   spec is_miss = (old @cache).arrival(address) is none
   spec runs_ahead = is_miss and not (old @throttles)[position].is_paused(old @policy)
@@ -369,13 +374,16 @@ inline fn Processor.time_load(
 
   proof no_count_is_above_the_events(@counts)
   proof no_row_is_above_the_events(@lookups, @counts, @lookups.current)
-  prove @throttles[position].excursions <= @counts.waited
-  prove @counts.loads[position].waited <= @counts.waited
-  @counts.baseline_waited += @baseline_cache.read(address, step + @counts.baseline_waited).wait
+  prove @throttles[position].excursions <= @counts.time.waited
+  prove @counts.loads[position].waited <= @counts.time.waited
+  @counts.time.baseline_waited += @baseline_cache.read(
+    address,
+    @time_at(step).baseline_cycles(),
+  ).wait
 
-  now = step + @counts.waited
+  now = @time_at(step).cycles()
   access = @cache.read(address, now)
-  @counts.waited += access.wait
+  @counts.time.waited += access.wait
   @counts.loads[position].runs += 1
   @counts.loads[position].waited += access.wait
   if access.origin is some(origin) {
@@ -417,8 +425,8 @@ inline fn Processor.run_ahead(
 ) {
   proved require trigger < code.size == @throttles.size and has_marks == @lookups.has_marks()
   proved require 0 <= missed < arrives <= missed + @cache.latency
-  proved require arrives <= max_instructions + @counts.waited and @cache.is_asked_by(arrives)
-  proved require @counts.events() + (arrives - missed - 1) <= @counts.waited
+  proved require arrives <= max_instructions + @counts.time.waited and @cache.is_asked_by(arrives)
+  proved require @counts.events() + (arrives - missed - 1) <= @counts.time.waited
 
   claim never panics
   claim @cache.is_asked_by(arrives) and @counts.is_in_range()
@@ -480,7 +488,7 @@ inline fn Processor.run_ahead(
   guesses: [Word?] = if guess_words { @guesses } else { [] }
   @excursion.begin(state, trigger, code[trigger].subject, guess_at(guesses, trigger))
   for now in missed + 1..arrives {
-    invariant @counts.events() + (arrives - now) <= @counts.waited
+    invariant @counts.events() + (arrives - now) <= @counts.time.waited
     invariant has_counted(@counts, old @counts)
     invariant @cache.is_asked_by(arrives)
     invariant row < @lookups.rows.size and @lookups.is_in_same_work(old @lookups)

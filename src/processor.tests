@@ -1,6 +1,7 @@
 import random
 import ./assembler
-import ./counts { LoadCounts, max_waited }
+import ./clock { max_waited }
+import ./counts { LoadCounts }
 import ./lookups { Row, Slowest }
 import ./model { Fate, Model, ModelLoad }
 import ./program { Program }
@@ -22,13 +23,11 @@ pub fn run_program(
   program: Program,
   settings: Settings,
   max_steps: Size,
-  waited: Int = 0,
-  baseline_waited: Int = 0,
+  start: Time = Time {},
 ) -> Run {
   var state = Machine.new(program)
   var processor = Processor.new(settings, program.code.size, program.marks)
-  processor.counts.waited = waited
-  processor.counts.baseline_waited = baseline_waited
+  processor.counts.time = start
   ending = processor.run(edit state, program.code, max_steps)
   Run { ending, state, processor }
 }
@@ -44,26 +43,26 @@ fn measure(source: Str, settings: Settings = small, max_steps: Size = 10_000) ->
 
 test "an instruction takes a cycle, and a miss adds the latency" {
   measured = measure("store r0, [0]\nload r1, [0]\nload r1, [1]\nhalt r1")
-  expect measured.cycles() == 4 + 20
+  expect measured.time.cycles() == 4 + 20
   expect measured.loads[1] == LoadCounts { runs: 1, misses: 1, waited: 20, excursions: 1 }
   expect measured.loads[2] == LoadCounts { runs: 1 }
 }
 
 test "only instructions that were carried out are counted" {
-  expect measure("set r1, 1\nload r1, [4096]").cycles() == 1
-  expect measure("again: jump again", max_steps: 7).cycles() == 7
+  expect measure("set r1, 1\nload r1, [4096]").time.cycles() == 1
+  expect measure("again: jump again", max_steps: 7).time.cycles() == 7
 }
 
 test "independent loads share one wait" {
   measured = measure("load r1, [0]\nload r2, [100]\nload r3, [200]\nhalt r3")
-  expect measured.cycles() == 4 + 20 and measured.baseline_cycles() == 4 + 60
+  expect measured.time.cycles() == 4 + 20 and measured.time.baseline_cycles() == 4 + 60
   expect measured.loads[each(1, 2)]
     == LoadCounts { runs: 1, tally: Tally { requested: 1, useful: 1 } }
 }
 
 test "dependent loads wait one after the other" {
   measured = measure(".words 100\nload r1, [0]\nload r2, [r1]\nhalt r2")
-  expect measured.cycles() == 3 + 40 and measured.baseline_cycles() == 3 + 40
+  expect measured.time.cycles() == 3 + 40 and measured.time.baseline_cycles() == 3 + 40
   expect measured.loads[1] == LoadCounts {
     runs: 1,
     misses: 1,
@@ -213,13 +212,16 @@ fn modeled_row(kind: Str, ahead: Model, waiting: Model) -> Row {
   begun = own.filter(_ => kind != "(outside)")
   most = begun.map(stretch => stretch.cycles).max()
   slowest = begun.first_where(stretch => stretch.cycles == most)
+  instructions = own.sum(stretch => stretch.instructions)
+  cycles = own.sum(stretch => stretch.cycles)
+  baseline_cycles = waiting.stretches.filter(one => one.kind == kind).sum(one => one.cycles)
   Row {
     name: kind,
     count: begun.size,
     time: Time {
-      instructions: own.sum(stretch => stretch.instructions),
-      cycles: own.sum(stretch => stretch.cycles),
-      baseline_cycles: waiting.stretches.filter(one => one.kind == kind).sum(one => one.cycles),
+      instructions,
+      waited: cycles - instructions,
+      baseline_waited: baseline_cycles - instructions,
     },
     slowest: slowest.map(one => Slowest { cycles: one.cycles, key: one.key }),
     tally: Tally {
@@ -240,10 +242,11 @@ fn compare_with_model(program: Program, settings: Settings, max_steps: Size) -> 
   expect state.registers[..] == waiting.words_in_registers()
 
   measured = processor.counts
-  expect measured.cycles() == ahead.cycles
-  expect measured.baseline_cycles() == waiting.cycles
+  expect measured.time.cycles() == ahead.cycles
+  expect measured.time.baseline_cycles() == waiting.cycles
   expect measured.loads.map(as_model_load) == ahead.loads
-  expect measured.loads.sum(load => load.waited) == measured.cycles() - measured.instructions
+  expect measured.loads.sum(load => load.waited)
+    == measured.time.cycles() - measured.time.instructions
   expect measured.guessed_branches == ahead.guessed_branches
   expect measured.scratch_overflows == ahead.overflows
   if not program.marks.is_empty() {
@@ -281,8 +284,8 @@ fn compare_branching_sample(seed: Int) -> Int {
   unmarked = samples.any_branching_program(edit rng)
   program = Program { ..unmarked, marks: samples.any_marks(edit rng, unmarked.code.size) }
   settings = samples.any_settings(edit rng)
-  compare_with_model(program, settings, 400).waited
-    - compare_with_model(program, Settings { ..settings, guess_words: true }, 400).waited
+  compare_with_model(program, settings, 400).time.waited
+    - compare_with_model(program, Settings { ..settings, guess_words: true }, 400).time.waited
 }
 
 test "a program that often branches on its words matches the plain model" (seed: u32) {
@@ -298,7 +301,7 @@ test "long random runs match the plain model" {
   set_time_limit(120s)
   guess_words = each(false, true)
   runs = List.filled_by(40, seed => compare_sample(seed, 20_000, guess_words))
-  expect runs.count(run => run.instructions == 20_000 and run.waited > 10_000) >= 5
+  expect runs.count(run => run.time.instructions == 20_000 and run.time.waited > 10_000) >= 5
 }
 
 // Random programs soon settle down. This one keeps changing its data, and so its branches.
@@ -331,24 +334,19 @@ test "a run's counts are the same however late its clock starts" (seed: u32) {
   var rng = random.new(seed)
   program = samples.any_program(edit rng)
   settings = samples.any_settings(edit rng)
-  start = each(1 << 31, 1 << 32, 1 << 53, 1 << 62) - rng.below(400)
+  waited = each(1 << 31, 1 << 32, 1 << 53, 1 << 62) - rng.below(400)
+  start = Time { waited, baseline_waited: waited }
   marks = samples.any_marks(edit rng, program.code.size)
 
   marked = Program { ..program, marks }
   Run { ending, processor: early, .. } = run_program(marked, settings, 400)
-  Run { ending: late_ending, processor: late, .. } =
-    run_program(marked, settings, 400, start, start)
+  Run { ending: late_ending, processor: late, .. } = run_program(marked, settings, 400, start)
   expect late_ending == ending
-  expect late.counts == Counts {
-    ..early.counts,
-    waited: start + early.counts.waited,
-    baseline_waited: start + early.counts.baseline_waited,
-  }
+  expect late.counts == Counts { ..early.counts, time: early.counts.time.plus(start) }
 
   // A run starts outside, so that row has the time before the start.
   var rows = copy early.lookups.rows
-  rows[0].time.cycles += start
-  rows[0].time.baseline_cycles += start
+  rows[0].time = rows[0].time.plus(start)
   expect late.lookups.rows == rows
 }
 
@@ -387,20 +385,20 @@ test "a run stops when its clock is full, and doesn't overflow it" {
     assembler.assemble(".memory 99\n.lookup pass, r2\nagain: add r2, r2, 1\n{loads}jump again")
   settings = Settings { ..small, latency: 1_000_000, cache_lines: 4, scratch_words: 0 }
   late = max_waited - 7_000_000
-  (waited, baseline_waited) = each((late, 0), (0, late))
-  Run { ending, state, processor } = run_program(program, settings, 1000, waited, baseline_waited)
+  start = each(Time { waited: late }, Time { baseline_waited: late })
+  Run { ending, state, processor } = run_program(program, settings, 1000, start)
   expect ending == :out_of_steps
 
   // The eighth load is the first to go past the limit, and it's carried out.
   measured = processor.counts
-  expect measured.is_clock_full() and measured.instructions == 18
-  expect max(measured.cycles(), measured.baseline_cycles()) == max_waited + 1_000_000 + 18
+  expect measured.time.fills_clock() and measured.time.instructions == 18
+  expect max(measured.time.cycles(), measured.time.baseline_cycles()) == max_waited + 1_000_000 + 18
   expect state == plain_run(Machine.new(program), program.code, 18).1
 
   // The second pass was under way, and counts as far as it got.
   passes = processor.lookups.rows[1]
   expect passes.count == 2
-  expect passes.time == Time { instructions: 18, cycles: 8_000_018, baseline_cycles: 8_000_018 }
+  expect passes.time == Time { instructions: 18, waited: 8_000_000, baseline_waited: 8_000_000 }
 }
 
 test "a miss during a pause is in its row, even if it fills the clock" {
@@ -411,8 +409,9 @@ test "a miss during a pause is in its row, even if it fills the clock" {
     add r1, r1, r2 + 16
     jump again
     """)
-  Run { ending, processor, .. } = run_program(program, small, 1000, max_waited - 3 * small.latency)
+  start = Time { waited: max_waited - 3 * small.latency }
+  Run { ending, processor, .. } = run_program(program, small, 1000, start)
   expect ending == :out_of_steps
-  expect processor.counts.is_clock_full() and processor.counts.loads[0].misses == 4
+  expect processor.counts.time.fills_clock() and processor.counts.loads[0].misses == 4
   expect processor.counts.loads[0].tally.paused == 2 and processor.lookups.rows[1].tally.paused == 2
 }

@@ -1,5 +1,6 @@
 // Words a run's counts for a person to read.
 import unicode
+import ./clock { Time }
 import ./counts { Counts, LoadCounts }
 import ./instruction { Instruction }
 import ./lookups { Lookups, Row, outside }
@@ -9,19 +10,19 @@ pub fn render(code: [Instruction], measured: Counts, by_kind: Lookups) -> Text {
 
   claim never panics
 
-  var text = [timing(measured), totals(measured), load_table(code, measured)].join("\n")
+  var text = [timing(measured.time), totals(measured), load_table(code, measured)].join("\n")
   if by_kind.has_marks() { text.add("\n{lookup_table(by_kind.rows)}") }
   text
 }
 
-fn timing(measured: Counts) -> Text {
+fn timing(time: Time) -> Text {
   var text = figures([
-    ("Instructions", measured.instructions),
-    ("Cycles, running ahead", measured.cycles()),
-    ("Cycles, only waiting", measured.baseline_cycles()),
+    ("Instructions", time.instructions),
+    ("Cycles, running ahead", time.cycles()),
+    ("Cycles, only waiting", time.baseline_cycles()),
   ])
 
-  if speed(measured.cycles(), measured.baseline_cycles()) is some(times) {
+  if speed(time.cycles(), time.baseline_cycles()) is some(times) {
     text.add("Running ahead is {times} times as fast.\n")
   }
 
@@ -139,9 +140,9 @@ fn lookup_line(row: Row, is_outside: Bool) -> List<Text> {
     :lookup => row.name
     :count => if is_outside { "-" } else { row.count.with_commas() }
     :instructions => row.time.instructions.with_commas()
-    :cycles => row.time.cycles.with_commas()
-    :only_waiting => row.time.baseline_cycles.with_commas()
-    :speed => speed(row.time.cycles, row.time.baseline_cycles) else "-"
+    :cycles => row.time.cycles().with_commas()
+    :only_waiting => row.time.baseline_cycles().with_commas()
+    :speed => speed(row.time.cycles(), row.time.baseline_cycles()) else "-"
     :slowest => row.slowest.map(slowest => slowest.cycles.with_commas()) else "-"
     :key => row.slowest.map(slowest => "{slowest.key}") else "-"
     :useful => row.tally.useful.with_commas()
@@ -157,6 +158,6 @@ proof fn total_fits(measured: Counts, part: fn(LoadCounts) -> Int) {
   require measured.is_in_range()
   require every load in measured.loads { 0 <= part(load) <= load.events() }
   claim every end in 0..=measured.loads.size {
-    0 <= measured.loads[..end].sum(part) <= measured.waited
+    0 <= measured.loads[..end].sum(part) <= measured.time.waited
   }
 }

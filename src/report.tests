@@ -1,6 +1,6 @@
 import random
 import ./assembler
-import ./lookups { Slowest, Time }
+import ./lookups { Slowest }
 import ./machine { Ending }
 import ./processor { Run, Settings, run_program }
 import ./program { Program }
@@ -34,9 +34,7 @@ test "each count is in its own column, and in its own total" {
   }
 
   measured = Counts {
-    instructions: 10_000,
-    waited: 2000,
-    baseline_waited: 5000,
+    time: Time { instructions: 10_000, waited: 2000, baseline_waited: 5000 },
     guessed_branches: 70,
     scratch_overflows: 8,
     loads: [first, LoadCounts {}, last],
@@ -67,7 +65,7 @@ test "a kind's counts have commas, but its speed and its key don't" {
   title = Row {
     name: "title",
     count: 1001,
-    time: Time { instructions: 2002, cycles: 3000, baseline_cycles: 4_000_000 },
+    time: Time { instructions: 2002, waited: 998, baseline_waited: 3_997_998 },
     slowest: Slowest { cycles: 1005, key: 0xffff_ffff },
     tally: Tally { requested: 16_000, useful: 7000, impossible: 8000, paused: 10_000 },
     across: 6000,
@@ -85,8 +83,9 @@ type Cycles = Int where it >= 1
 
 // Checks the speed above the tables, and those in both kinds of row.
 fn expect_nearest_speeds(cycles: Cycles, baseline_cycles: Cycles) {
-  above = timing(Counts { ..Counts.new(0), waited: cycles, baseline_waited: baseline_cycles })
-  row = Row { name: "kind", time: Time { cycles, baseline_cycles } }
+  time = Time { waited: cycles, baseline_waited: baseline_cycles }
+  above = timing(time)
+  row = Row { name: "kind", time }
   var speeds = lookup_table([row, row]).lines()[1..].map(line => "{cells_of(line)[5]}")
   speeds.push(above.lines()[3].trim_prefix("Running ahead is ").trim_suffix(" times as fast."))
 

@@ -3,14 +3,9 @@ part of processor
 
 // Whether nothing in the processor is from later than this many instructions into its run.
 spec fn Processor.is_at(self, step: Int) -> Bool {
-  @cache.is_asked_by(step + @counts.waited)
-    and @baseline_cache.is_asked_by(step + @counts.baseline_waited)
+  @cache.is_asked_by(step + @counts.time.waited)
+    and @baseline_cache.is_asked_by(step + @counts.time.baseline_waited)
     and every load in @counts.loads { load.runs <= step }
-}
-
-// Whether the work that's under way could end this many instructions into the run.
-spec fn Processor.lookups_are_at(self, step: Int) -> Bool {
-  @lookups.can_end_by(step, step + @counts.waited, step + @counts.baseline_waited)
 }
 
 // Whether the rows have the same tallies in all as the loads do.
@@ -22,13 +17,6 @@ spec fn Processor.has_shared_out_tallies(self) -> Bool {
 // them can turn out useful twice.
 spec fn Processor.waste_covers_unread_lines(self) -> Bool {
   every at, row in @lookups.rows { row.tally.wasted() >= @cache.unread_for_row(at) }
-}
-
-spec fn Processor.has_shared_out_time(self) -> Bool {
-  rows = @lookups.rows
-  rows.sum(row => row.time.instructions) == @counts.instructions
-    and rows.sum(row => row.time.cycles) == @counts.instructions + @counts.waited
-    and rows.sum(row => row.time.baseline_cycles) == @counts.instructions + @counts.baseline_waited
 }
 
 // Whether each load's counts have grown by just what the steps and the reads so far have returned.
@@ -62,10 +50,10 @@ spec fn Processor.has_last_baseline(self, at_first: Processor) -> Bool {
   if Processor.time_load called {
     last Processor.time_load(left) returned _
       and @baseline_cache == left.baseline_cache
-      and @counts.baseline_waited == left.counts.baseline_waited
+      and @counts.time.baseline_waited == left.counts.time.baseline_waited
   } else {
     @baseline_cache == at_first.baseline_cache
-      and @counts.baseline_waited == at_first.counts.baseline_waited
+      and @counts.time.baseline_waited == at_first.counts.time.baseline_waited
   }
 }
 

@@ -2,6 +2,7 @@
 // and can only read the machine, so the real registers are the saved ones, and dropping the copy
 // restores them.
 import ./cache { Cache, Cycle }
+import ./features { Features }
 import ./instruction { Action, Instruction, Register, Word, register_count }
 import ./machine { Event, Machine }
 import ./scratch { Capacity, Scratch, Value }
@@ -52,7 +53,6 @@ pub fn Excursion.begin(edit self, state: Machine, load: Size, missing: Register,
 }
 
 // `last_taken` says which way each branch last really went, and `guesses` has each load's guess.
-// It's empty if words aren't guessed.
 pub inline fn Excursion.step(
   edit self,
   code: [Instruction],
@@ -61,8 +61,9 @@ pub inline fn Excursion.step(
   memory: [Word],
   lines: Cache,
   now: Cycle,
+  features: Features,
 ) -> Finding {
-  proved require last_taken.size == code.size
+  proved require last_taken.size == guesses.size == code.size
 
   claim never panics
 
@@ -88,7 +89,7 @@ pub inline fn Excursion.step(
   // It has a guess just if each operand is known or has one, and that's what their words come to.
   claim if code.get(old @position) is some(next) and next.operation.kind is :calculate {
     if @registers[next.subject] is :unknown(_, guess) {
-      match (old self).action_by_guess(next, guesses) {
+      match (old self).action_by_guess(next) {
         some(action) => guess is some(word) and action == :write(word)
         none => guess is none
       }
@@ -103,7 +104,7 @@ pub inline fn Excursion.step(
       and not (old self).knows_operands(next))
   claim if result is :guessed_branch {
     next = code[old @position]
-    is_taken = match (old self).action_by_guess(next, guesses) {
+    is_taken = match (old self).action_by_guess(next) {
       some(action) => action == :branch(true)
       none => last_taken[old @position]
     }
@@ -114,7 +115,7 @@ pub inline fn Excursion.step(
   // A load takes what was stored at its address, or else memory's word if that has arrived. If that
   // gives it neither a word nor a guess, it takes its own guess.
   claim if code.get(old @position) is some(next) and result is not :program_end {
-    guess = guess_at(guesses, old @position)
+    guess = guess_at(guesses, old @position, features)
     match (old self).next_address(code) {
       some(:known(address)) => @registers[next.subject] == match (old @stores).get(address) {
         some(:unknown(needs, none)) => :unknown(needs, guess)
@@ -148,22 +149,31 @@ pub inline fn Excursion.step(
 
   position = @position
   current = code.get(position) else return :program_end
+  own_guess = guess_at(guesses, position, features)
   @position += 1
   left = match @registers[current.left] {
     :known(word) => word
-    :unknown(needs, _) => return @step_blind(current, position, needs, last_taken, guesses)
+    :unknown(needs, _) => return @step_blind(current, position, needs, last_taken, own_guess)
   }
 
   right = match @registers[current.right] {
     :known(word) => word
-    :unknown(needs, _) => return @step_blind(current, position, needs, last_taken, guesses)
+    :unknown(needs, _) => return @step_blind(current, position, needs, last_taken, own_guess)
   }
 
   match current.action(left, right) {
     :write(word) => @registers[current.subject] = :known(word)
     :load(address) => {
       if address >= memory.size { return :program_end }
-      return @load(current.subject, position, address, memory, guesses, lines.arrival(address), now)
+      return @load(
+        current.subject,
+        position,
+        address,
+        memory,
+        own_guess,
+        lines.arrival(address),
+        now,
+      )
     }
     :store(address) => {
       if address >= memory.size { return :program_end }
@@ -183,21 +193,21 @@ inline fn Excursion.step_blind(
   position: Size,
   needs: Size,
   last_taken: [Bool],
-  guesses: [Word?],
+  own_guess: Word?,
 ) -> Finding {
-  action = if guesses.is_empty() { none } else { @guessed_action(current) }
   match current.operation.kind {
     :calculate => {
-      guess: Word? = if action is some(:write(word)) { word } else { none }
+      guess: Word? = if @guessed_action(current) is some(:write(word)) { word } else { none }
       @registers[current.subject] = :unknown(needs, guess)
       :nothing
     }
     :load => {
-      @registers[current.subject] = :unknown(position, guess_at(guesses, position))
+      @registers[current.subject] = :unknown(position, own_guess)
       :impossible(position, needs)
     }
     :store => :nothing
     :branch => {
+      action = @guessed_action(current)
       taken = if action is some(:branch(by_guess)) { by_guess } else { last_taken[position] }
       if taken { @position = current.constant }
       :guessed_branch
@@ -206,7 +216,9 @@ inline fn Excursion.step_blind(
   }
 }
 
-pub inline fn guess_at(guesses: [Word?], load: Size) -> Word? { try guesses.get(load) }
+pub inline fn guess_at(guesses: [Word?], load: Size, features: Features) -> Word? {
+  if features.guess_words { guesses[load] } else { none }
+}
 
 // Returns none if an operand is neither known nor guessed.
 inline fn Excursion.guessed_action(self, current: Instruction) -> Action? {
@@ -221,7 +233,7 @@ inline fn Excursion.load(
   position: Size,
   address: Word,
   memory: [Word],
-  guesses: [Word?],
+  own_guess: Word?,
   arrival: Cycle?,
   now: Cycle,
 ) -> Finding {
@@ -229,7 +241,7 @@ inline fn Excursion.load(
 
   if @stores.get(address) is some(stored) {
     @registers[subject] = match stored {
-      :unknown(needs, none) => :unknown(needs, guess_at(guesses, position))
+      :unknown(needs, none) => :unknown(needs, own_guess)
       else => stored
     }
 
@@ -240,7 +252,7 @@ inline fn Excursion.load(
   @registers[subject] = if is_here {
     :known(memory[address])
   } else {
-    :unknown(position, guess_at(guesses, position))
+    :unknown(position, own_guess)
   }
 
   if arrival is none { :request(position, address) } else { :nothing }
@@ -273,9 +285,8 @@ spec fn Excursion.knows_operands(self, next: Instruction) -> Bool {
   @registers[next.left] is :known(_) and @registers[next.right] is :known(_)
 }
 
-// What the instruction does with its operands' words or guesses, if words are guessed.
-spec fn Excursion.action_by_guess(self, next: Instruction, guesses: [Word?]) -> Action? {
-  if guesses.size == 0 { return none }
+// What the instruction does with its operands' words or guesses.
+spec fn Excursion.action_by_guess(self, next: Instruction) -> Action? {
   match (@registers[next.left], @registers[next.right]) {
     (:known(left) | :unknown(_, some(left)), :known(right) | :unknown(_, some(right))) =>
       next.action(left, right)

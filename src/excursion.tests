@@ -13,9 +13,10 @@ fn findings(source: Str, last_taken: Bool = false, guessed: List<Word?> = []) ->
   ahead.begin(state, 0, 1, guesses[0])
 
   history = List.filled(program.code.size, last_taken)
+  features = Features { has_marks: false, guess_words: true }
   var found = List<Finding>()
   for now in 102..201 {
-    finding = ahead.step(program.code, history, guesses, state.memory, lines, now)
+    finding = ahead.step(program.code, history, guesses, state.memory, lines, now, features)
     if finding is :program_end { break }
     if finding is not :nothing { found.push(finding) }
   }

@@ -26,7 +26,7 @@ pub spec fn Row.is_in_range(self) -> Bool {
 pub data Entry { row: Size, key: Register }
 
 pub type Lookups {
-  entries: List<Entry?>,  // Indexed by position in the code, or empty if there are no marks.
+  entries: List<Entry?>,  // Indexed by position in the code, as far as the last mark.
   pub readonly rows: List<Row>,
 
   // The work that's under way. Its row only gets its time when it ends, so that an instruction with
@@ -49,8 +49,8 @@ pub type Lookups {
     row.count <= row.time.instructions + Int(at == @current and at != outside)
   }
 
-pub fn Lookups.new(marks: [Mark], code_size: Size) -> Lookups {
-  require every each_mark in marks { each_mark.position < code_size }
+pub fn Lookups.new(marks: [Mark]) -> Lookups {
+  require every each_mark in marks { each_mark.position < u32.max_value() }
 
   claim never panics
   claim result.rows.size <= 1 + marks.size
@@ -59,10 +59,10 @@ pub fn Lookups.new(marks: [Mark], code_size: Size) -> Lookups {
 
   var entries = List<Entry?>(), rows: List<Row> = [Row { name: "(outside)" }]
   var row_of = Map<Text, Size>()
-  if not marks.is_empty() { entries = List.filled(code_size, none) }
   for each_mark in marks {
     invariant every _, row in row_of { row < rows.size }
 
+    entries.grow_to(each_mark.position + 1, none)
     entries[each_mark.position] = match each_mark.begins {
       :outside => Entry { row: outside, key: 0 }
       :lookup(kind, key) => {
@@ -75,8 +75,6 @@ pub fn Lookups.new(marks: [Mark], code_size: Size) -> Lookups {
 
   Lookups { entries, rows }
 }
-
-pub fn Lookups.has_marks(self) -> Bool { not @entries.is_empty() }
 
 // Returns none if there's no marked instruction at this position.
 pub inline fn Lookups.entry_at(self, position: Size) -> Entry? { try @entries.get(position) }
@@ -154,7 +152,7 @@ pub spec fn Lookups.total(self, counter: Counter) -> Int {
 
 // Whether no real work has begun or ended since then.
 pub spec fn Lookups.is_in_same_work(self, earlier: Lookups) -> Bool {
-  @began == earlier.began and @current == earlier.current and @has_marks() == earlier.has_marks()
+  @began == earlier.began and @current == earlier.current
 }
 
 spec fn Lookups.has_tallies_of(self, earlier: Lookups) -> Bool {

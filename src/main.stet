@@ -76,7 +76,8 @@ fn run(file: cli.File, options: RunOptions) {
 
   // What was counted is worth seeing even if the program didn't halt.
   answer = if ending is :halted(word) { "{word}" } else { "none" }
-  print("Answer: {answer}\n\n{report.render(loaded.code, emulated.counts, emulated.lookups)}")
+  figures = report.render(loaded.code, emulated.counts, emulated.lookups, emulated.features)
+  print("Answer: {answer}\n\n{figures}")
   if stop_reason(ending, emulated.counts.time) is some(reason) {
     fail Failure.program_stopped(reason)
   }

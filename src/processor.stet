@@ -1,8 +1,9 @@
 // Steps the machine, works out how long its loads take, and runs ahead while they wait.
 import ./cache { Cache, Cycle, Latency, LineCount, Origin }
 import ./clock { Time, max_instructions }
-import ./counts { Counts, no_count_is_above_the_events }
+import ./counts { Counts, LoadCounts, no_count_is_above_the_events }
 import ./excursion { Excursion, guess_at }
+import ./features { Features }
 import ./instruction { Instruction, Word }
 import ./lookups { Lookups }
 import ./machine { Ending, Machine, plain_run }
@@ -26,7 +27,7 @@ pub type Processor {
   baseline_cache: Cache,  // It sees only real loads, so one pass times both processors.
   excursion: Excursion,
   policy: Policy,
-  guess_words: Bool,
+  pub readonly features: Features,
 
   // These have an entry for each position in the code.
   throttles: List<Throttle>,
@@ -34,9 +35,8 @@ pub type Processor {
   guesses: List<Word?>,  // The word that each load last really got, if words are guessed.
   pub readonly counts: Counts,
 
-  pub readonly lookups: Lookups,  // It's only told of requests and pauses if there are marks.
-}
-  claim @throttles.size == @counts.loads.size == @last_taken.size == @guesses.size
+  pub readonly lookups: Lookups,
+} where @throttles.size == @counts.loads.size == @last_taken.size == @guesses.size
   claim @throttles.size <= u32.max_value() and @lookups.rows.size <= 1 + u32.max_value()
   claim @counts.is_in_range() and @counts.has_shared_out_waits()
 
@@ -58,8 +58,8 @@ pub type Processor {
 
   // Each early request and each miss during a pause is in exactly one row of the table of lookups.
   // A request is useful at most once.
-  claim if @lookups.has_marks() { @has_shared_out_tallies() }
-  claim if @lookups.has_marks() { @waste_covers_unread_lines() }
+  claim if @features.has_marks { @has_shared_out_tallies() }
+  claim if @features.has_marks { @waste_covers_unread_lines() }
 
   // An unread line's origin is a load, and an excursion that has really started.
   claim every address: Word {
@@ -82,7 +82,8 @@ pub fn Processor.new(settings: Settings, code_size: Size, marks: [Mark] = []) ->
     and not result.counts.time.fills_clock()
   claim result.policy == settings.policy and result.throttles.size == code_size
   claim every throttle in result.throttles { throttle.is_fresh() }
-  claim result.guess_words == settings.guess_words
+  claim result.features.has_marks == (marks.size > 0)
+  claim result.features.guess_words == settings.guess_words
     and every guess in result.guesses { guess is none }
 
   Processor {
@@ -90,12 +91,12 @@ pub fn Processor.new(settings: Settings, code_size: Size, marks: [Mark] = []) ->
     baseline_cache: Cache.new(settings.cache_lines, settings.latency),
     excursion: Excursion.new(settings.scratch_words),
     policy: settings.policy,
-    guess_words: settings.guess_words,
+    features: Features { has_marks: not marks.is_empty(), guess_words: settings.guess_words },
     throttles: List.filled(code_size, Throttle.new()),
     last_taken: List.filled(code_size, false),
     guesses: List.filled(code_size, none),
     counts: Counts.new(code_size),
-    lookups: Lookups.new(marks, code_size),
+    lookups: Lookups.new(marks),
   }
 }
 
@@ -133,11 +134,16 @@ pub fn Processor.run(
   claim before Processor.run_steps(processor, _, _, _, _) { processor == old self }
   claim last Processor.run_steps(processor) returned _ and processor == self
 
-  // Each call is compiled for its own literal, so a program with no marks pays nothing for them.
-  if @lookups.has_marks() {
-    @run_steps(edit state, code, max_steps, has_marks: true)
-  } else {
-    @run_steps(edit state, code, max_steps, has_marks: false)
+  // features.stet says why these are literals.
+  match (@features.has_marks, @features.guess_words) {
+    (false, false) =>
+      @run_steps(edit state, code, max_steps, Features { has_marks: false, guess_words: false })
+    (false, true) =>
+      @run_steps(edit state, code, max_steps, Features { has_marks: false, guess_words: true })
+    (true, false) =>
+      @run_steps(edit state, code, max_steps, Features { has_marks: true, guess_words: false })
+    (true, true) =>
+      @run_steps(edit state, code, max_steps, Features { has_marks: true, guess_words: true })
   }
 }
 
@@ -146,13 +152,11 @@ inline fn Processor.run_steps(
   edit state: Machine,
   code: [Instruction],
   max_steps: Size,
-  has_marks: Bool,
+  features: Features,
 ) -> Ending {
   proved require @counts.time.instructions == 0 and not @counts.time.fills_clock()
-  proved require code.size == @throttles.size
-  proved require @is_at(0)
-    and @lookups.can_end_at(@counts.time)
-    and has_marks == @lookups.has_marks()
+  require code.size == @throttles.size
+  proved require @is_at(0) and @lookups.can_end_at(@counts.time) and features == @features
 
   claim never panics
   claim @lookups.has_shared_out(@counts.time)
@@ -182,7 +186,7 @@ inline fn Processor.run_steps(
   }
 
   // None of its steps is told that the word that's being waited for has arrived.
-  claim before Excursion.step(_, _, _, _, memory, lines, now) {
+  claim before Excursion.step(_, _, _, _, memory, lines, now, _) {
     last Machine.step(real) returned :loaded(address)
       and memory == real.memory
       and not lines.has_arrived(address, now)
@@ -203,7 +207,7 @@ inline fn Processor.run_steps(
 
   // A load's guess is the word that it got when it last finished, and never the one that it awaits.
   claim before Processor.time_load(processor, _, _, _, _, _, _) {
-    processor.guess_words == old @guess_words and processor.guesses_latest_words(old @guesses)
+    processor.features == old @features and processor.guesses_latest_words(old @guesses)
   }
 
   // No excursion or guess changes the instructions, which are the real steps less any that faults.
@@ -233,9 +237,9 @@ inline fn Processor.run_steps(
 
   for step in 0..max_steps {
     invariant state == plain_run.given(old state, code, max_steps).after(step).state
-    invariant @lookups.can_end_at(@time_at(step)) and has_marks == @lookups.has_marks()
-    invariant if has_marks { @has_shared_out_tallies() }
-    invariant if has_marks { @waste_covers_unread_lines() }
+    invariant @lookups.can_end_at(@time_at(step)) and features == @features
+    invariant if features.has_marks { @has_shared_out_tallies() }
+    invariant if features.has_marks { @waste_covers_unread_lines() }
 
     invariant @is_at(step) and not @counts.time.fills_clock()
     invariant has_counted(@counts, old @counts)
@@ -244,17 +248,17 @@ inline fn Processor.run_steps(
     invariant Machine.step.calls.size == step and @has_last_baseline(old self)
 
     position = state.position
-    if has_marks { @follow_mark(state, code, step) }
-    prove if has_marks { @waste_covers_unread_lines() }
+    if features.has_marks { @follow_mark(state, code, step) }
+    prove if features.has_marks { @waste_covers_unread_lines() }
 
     match state.step(code) {
       :ran => {}
       :branched(taken) => @last_taken[position] = taken
       :loaded(address) => {
-        @time_load(state, code, position, address, step, has_marks)
+        @time_load(state, code, position, address, step, features)
 
         // The load has only now finished, so its own excursion couldn't guess this word.
-        if @guess_words { @guesses[position] = state.memory[address] }
+        if features.guess_words { @guesses[position] = state.memory[address] }
         if @counts.time.fills_clock() {
           proof limit_is_ignored(old state, code, max_steps, step + 1, step + 1)
           prove state == plain_run.given(old state, code, step + 1).after(step + 1).state
@@ -305,12 +309,10 @@ inline fn Processor.time_load(
   position: Size,
   address: Word,
   step: Size,
-  has_marks: Bool,
+  features: Features,
 ) {
   proved require position < code.size == @throttles.size and step < max_instructions
-  proved require @is_at(step)
-    and not @counts.time.fills_clock()
-    and has_marks == @lookups.has_marks()
+  proved require @is_at(step) and not @counts.time.fills_clock() and features == @features
 
   claim never panics
   claim @is_at(step + 1) and @counts.is_in_range()
@@ -335,17 +337,17 @@ inline fn Processor.time_load(
     from == state and load == position and missing == code[position].subject
   }
 
-  claim before Excursion.step(_, _, _, _, memory, lines, now) {
+  claim before Excursion.step(_, _, _, _, memory, lines, now, _) {
     memory == state.memory and not lines.has_arrived(address, now)
   }
 
   // It has every load's guess if words are guessed, and otherwise none at all.
   claim before Excursion.begin(_, _, _, _, guess) {
-    guess == if old @guess_words { (old @guesses)[position] } else { none }
+    guess == guess_at(old @guesses, position, old @features)
   }
 
-  claim before Excursion.step(_, _, _, guesses, _, _, _) {
-    if old @guess_words { guesses == old @guesses } else { guesses.is_empty() }
+  claim before Excursion.step(_, _, _, guesses, _, _, _, its_features) {
+    guesses == old @guesses and its_features == old @features
   }
 
   // The run and any miss are counted for this load, and for no other.
@@ -387,8 +389,14 @@ inline fn Processor.time_load(
   @counts.loads[position].runs += 1
   @counts.loads[position].waited += access.wait
   if access.origin is some(origin) {
-    @counts.loads[origin.load].tally.useful += 1
-    if has_marks { @lookups.count(origin.row, :useful, origin.is_across) }
+    count(
+      edit @counts.loads[origin.load],
+      edit @lookups,
+      origin.row,
+      :useful,
+      features,
+      origin.is_across,
+    )
     @throttles[origin.trigger].credit(origin.excursion)
   }
 
@@ -397,17 +405,9 @@ inline fn Processor.time_load(
   @counts.loads[position].misses += 1
   if @throttles[position].admit(@policy) {
     @counts.loads[position].excursions += 1
-
-    // Each call is compiled for its own literal, so a run that guesses no words pays nothing for
-    // them.
-    if @guess_words {
-      @run_ahead(state, code, position, now, now + access.wait, has_marks, guess_words: true)
-    } else {
-      @run_ahead(state, code, position, now, now + access.wait, has_marks, guess_words: false)
-    }
+    @run_ahead(state, code, position, now, now + access.wait, features)
   } else {
-    @counts.loads[position].tally.paused += 1
-    if has_marks { @lookups.count(@lookups.current, :paused) }
+    count(edit @counts.loads[position], edit @lookups, @lookups.current, :paused, features)
   }
 }
 
@@ -420,10 +420,9 @@ inline fn Processor.run_ahead(
   trigger: Size,
   missed: Cycle,
   arrives: Cycle,
-  has_marks: Bool,
-  guess_words: Bool,
+  features: Features,
 ) {
-  proved require trigger < code.size == @throttles.size and has_marks == @lookups.has_marks()
+  proved require trigger < code.size == @throttles.size and features == @features
   proved require 0 <= missed < arrives <= missed + @cache.latency
   proved require arrives <= max_instructions + @counts.time.waited and @cache.is_asked_by(arrives)
   proved require @counts.events() + (arrives - missed - 1) <= @counts.time.waited
@@ -444,20 +443,18 @@ inline fn Processor.run_ahead(
       and origin.excursion == (old @throttles)[trigger].excursions
   }
 
-  // It starts from the slow load, and only has guesses if words are guessed.
+  // It starts from the slow load, and has every load's guess.
   claim before Excursion.begin(_, from, load, missing, guess) {
     from == state
       and load == trigger
       and missing == code[trigger].subject
-      and guess == if guess_words { (old @guesses)[trigger] } else { none }
+      and guess == guess_at(old @guesses, trigger, features)
   }
 
-  claim before Excursion.step(_, _, _, its_guesses, _, _, _) {
-    if guess_words { its_guesses == old @guesses } else { its_guesses.is_empty() }
-  }
+  claim before Excursion.step(_, _, _, its_guesses, _, _, _, _) { its_guesses == old @guesses }
 
   // Each step goes on from where the last one left off.
-  claim before Excursion.step(ahead, _, _, _, _, _, _) {
+  claim before Excursion.step(ahead, _, _, _, _, _, _, _) {
     if Excursion.step called {
       last Excursion.step(left) returned _ and ahead == left
     } else {
@@ -466,14 +463,14 @@ inline fn Processor.run_ahead(
   }
 
   // No step follows a store that wasn't kept, a halt or a fault, as it could read a stale word.
-  claim before Excursion.step(_, _, _, _, _, _, _) {
+  claim before Excursion.step(_, _, _, _, _, _, _, _) {
     if Excursion.step called {
       last Excursion.step returned finding and finding is not (:scratch_full | :program_end)
     }
   }
 
   // A step only sees what's there during the wait. Nothing that it requests arrives in time.
-  claim before Excursion.step(_, its_code, last_taken, _, memory, lines, now) {
+  claim before Excursion.step(_, its_code, last_taken, _, memory, lines, now, _) {
     its_code == code
       and last_taken == old @last_taken
       and memory == state.memory
@@ -485,15 +482,14 @@ inline fn Processor.run_ahead(
 
   // The slow load's own mark has already begun the real lookup, so the excursion hasn't met it.
   var row = @lookups.current, is_across = false
-  guesses: [Word?] = if guess_words { @guesses } else { [] }
-  @excursion.begin(state, trigger, code[trigger].subject, guess_at(guesses, trigger))
+  @excursion.begin(state, trigger, code[trigger].subject, guess_at(@guesses, trigger, features))
   for now in missed + 1..arrives {
     invariant @counts.events() + (arrives - now) <= @counts.time.waited
     invariant has_counted(@counts, old @counts)
     invariant @cache.is_asked_by(arrives)
     invariant row < @lookups.rows.size and @lookups.is_in_same_work(old @lookups)
-    invariant if has_marks { @has_shared_out_tallies() }
-    invariant if has_marks { @waste_covers_unread_lines() }
+    invariant if features.has_marks { @has_shared_out_tallies() }
+    invariant if features.has_marks { @waste_covers_unread_lines() }
 
     invariant every address: Word {
       if @cache.has_arrived(address, arrives - 1) {
@@ -501,14 +497,14 @@ inline fn Processor.run_ahead(
       }
     }
 
-    if has_marks and @lookups.entry_at(@excursion.position) is some(entry) {
+    if features.has_marks and @lookups.entry_at(@excursion.position) is some(entry) {
       row = entry.row
       is_across = true
     }
 
     proof no_count_is_above_the_events(@counts)
     proof no_row_is_above_the_events(@lookups, @counts, row)
-    match @excursion.step(code, @last_taken, guesses, state.memory, @cache, now) {
+    match @excursion.step(code, @last_taken, @guesses, state.memory, @cache, now, features) {
       :nothing => {}
       :request(load, address) => {
         origin = Origin {
@@ -520,13 +516,11 @@ inline fn Processor.run_ahead(
         }
 
         @cache.request_early(address, now, origin)
-        @counts.loads[load].tally.requested += 1
-        if has_marks { @lookups.count(row, :requested) }
+        count(edit @counts.loads[load], edit @lookups, row, :requested, features)
       }
       :impossible(load, needs) => {
-        @counts.loads[load].tally.impossible += 1
         @counts.loads[load].needs = needs
-        if has_marks { @lookups.count(row, :impossible) }
+        count(edit @counts.loads[load], edit @lookups, row, :impossible, features)
       }
       :guessed_branch => @counts.guessed_branches += 1
       :scratch_full => {
@@ -536,4 +530,17 @@ inline fn Processor.run_ahead(
       :program_end => return
     }
   }
+}
+
+// Counts something once for its load, and once for its row of the table of lookups.
+inline fn count(
+  edit load: LoadCounts,
+  edit by_kind: Lookups,
+  row: Size,
+  counter: Counter,
+  features: Features,
+  is_across: Bool = false,
+) {
+  load.tally.get(counter) += 1
+  if features.has_marks { by_kind.count(row, counter, is_across) }
 }

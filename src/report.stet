@@ -2,16 +2,17 @@
 import unicode
 import ./clock { Time }
 import ./counts { Counts, LoadCounts }
+import ./features { Features }
 import ./instruction { Instruction }
 import ./lookups { Lookups, Row, outside }
 
-pub fn render(code: [Instruction], measured: Counts, by_kind: Lookups) -> Text {
+pub fn render(code: [Instruction], measured: Counts, by_kind: Lookups, features: Features) -> Text {
   proved require measured.loads.size == code.size and measured.is_in_range()
 
   claim never panics
 
   var text = [timing(measured.time), totals(measured), load_table(code, measured)].join("\n")
-  if by_kind.has_marks() { text.add("\n{lookup_table(by_kind.rows)}") }
+  if features.has_marks { text.add("\n{lookup_table(by_kind.rows)}") }
   text
 }
 

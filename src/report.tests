@@ -40,7 +40,8 @@ test "each count is in its own column, and in its own total" {
     loads: [first, LoadCounts {}, last],
   }
 
-  expect render(code, measured, Lookups.new([], code.size)) == """
+  features = Features { has_marks: false, guess_words: false }
+  expect render(code, measured, Lookups.new([]), features) == """
     Instructions           10,000
     Cycles, running ahead  12,000
     Cycles, only waiting   15,000
@@ -117,7 +118,7 @@ test "the speeds of the shortest and longest runs are the nearest hundredth" {
 fn ending_and_report(original: Program, settings: Settings, max_steps: Size) -> (Ending, Text) {
   loaded = Program.decode(original.encode())
   Run { ending, processor, .. } = run_program(loaded, settings, max_steps)
-  (ending, render(loaded.code, processor.counts, processor.lookups))
+  (ending, render(loaded.code, processor.counts, processor.lookups, processor.features))
 }
 
 test "marks only add a table to the report" (seed: u32) {

@@ -32,8 +32,9 @@ pub fn step_ignores_words_that_have_not_arrived(
   other_memory: [Word],
   lines: Cache,
   now: Cycle,
+  features: Features,
 ) -> Bool {
-  proved require last_taken.size == code.size and memory.size == other_memory.size
+  proved require last_taken.size == guesses.size == code.size and memory.size == other_memory.size
   proved require every address: Word {
     if address < memory.size and lines.has_arrived(address, now) {
       memory[address] == other_memory[address]
@@ -43,8 +44,8 @@ pub fn step_ignores_words_that_have_not_arrived(
   claim result
 
   var first = ahead, second = ahead
-  finding = first.step(code, last_taken, guesses, memory, lines, now)
-  other_finding = second.step(code, last_taken, guesses, other_memory, lines, now)
+  finding = first.step(code, last_taken, guesses, memory, lines, now, features)
+  other_finding = second.step(code, last_taken, guesses, other_memory, lines, now, features)
   finding == other_finding and first == second
 }
 
@@ -78,8 +79,9 @@ pub fn known_values_are_true(
   memory: [Word],
   lines: Cache,
   now: Cycle,
+  features: Features,
 ) -> (Finding, Event) {
-  proved require last_taken.size == code.size and ahead.position == real.position
+  proved require last_taken.size == guesses.size == code.size and ahead.position == real.position
   proved require ahead.registers_fit(real) and ahead.memory_fits(memory, real)
 
   claim if result.0 is :request(_, address) { result.1 == :loaded(address) }
@@ -91,5 +93,5 @@ pub fn known_values_are_true(
         or (next.operation is :store and not (old ahead).knows_operands(next)))
   }
 
-  (ahead.step(code, last_taken, guesses, memory, lines, now), real.step(code))
+  (ahead.step(code, last_taken, guesses, memory, lines, now, features), real.step(code))
 }

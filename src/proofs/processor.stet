@@ -71,7 +71,7 @@ spec fn baseline_after(earlier: Cache, waited: Int, address: Word, step: Int) ->
 // guessed.
 spec fn Processor.guesses_latest_words(self, at_first: [Word?]) -> Bool {
   @guesses.size == at_first.size and every load, guess in @guesses {
-    if @guess_words and Processor.time_load(position: load) called {
+    if @features.guess_words and Processor.time_load(position: load) called {
       last Processor.time_load(state: real, position: load, address: source) returned _
         and guess == real.memory.get(source)
     } else {

@@ -1,6 +1,6 @@
 // The processor's state, and what's always true of it. Each of its three jobs has a part: `run`
 // steps the machine and calls `time_load` at each load, which calls `run_ahead` while a miss waits.
-import ./cache { Cache, Cycle, Latency, LineCount, Origin }
+import ./cache { Access, Cache, Cycle, Latency, LineCount, Origin }
 import ./clock { Time, max_instructions }
 import ./counts { Counts, LoadCounts, no_count_is_above_the_events }
 import ./excursion { Excursion, guess_at }

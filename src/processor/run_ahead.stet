@@ -33,15 +33,14 @@ inline fn Processor.run_ahead(
       and origin.excursion == (old @throttles)[trigger].excursions
   }
 
-  // It starts from the slow load, and has every load's guess.
+  // It starts from the slow load, and only has guesses if words are guessed.
   claim before Excursion.begin(_, from, load, missing, guess) {
-    from == state
-      and load == trigger
-      and missing == code[trigger].subject
-      and guess == guess_at(old @guesses, trigger, features)
+    from == state and load == trigger and (old self).stalls_with(code, trigger, missing, guess)
   }
 
-  claim before Excursion.step(_, _, _, its_guesses, _, _, _, _) { its_guesses == old @guesses }
+  claim before Excursion.step(guesses: guesses, features: its_features) {
+    guesses == old @guesses and its_features == old @features
+  }
 
   // Each step goes on from where the last one left off.
   claim before Excursion.step(ahead, _, _, _, _, _, _, _) {

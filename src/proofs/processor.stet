@@ -8,6 +8,14 @@ spec fn Processor.is_at(self, step: Int) -> Bool {
     and every load in @counts.loads { load.runs <= step }
 }
 
+// Whether the run can go on at this step, after a load that found the processor as `earlier`.
+spec fn Processor.can_go_on_from(self, earlier: Processor, step: Int) -> Bool {
+  @is_at(step)
+    and @counts.is_in_range()
+    and @counts.time.has_reached(earlier.counts.time)
+    and @lookups.is_in_same_work(earlier.lookups)
+}
+
 // Whether the rows have the same tallies in all as the loads do.
 spec fn Processor.has_shared_out_tallies(self) -> Bool {
   every counter: Counter { @lookups.total(counter) == @counts.total(counter) }
@@ -34,6 +42,49 @@ spec fn has_counted(counts: Counts, earlier: Counts) -> Bool {
         and load.tally.impossible == was.tally.impossible + blocked
         and load.tally.useful == was.tally.useful + first_reads
     }
+}
+
+// Whether one run, any miss and any wait have been counted for this load, and none for another.
+spec fn has_charged_load(counts: Counts, earlier: Counts, position: Int, is_miss: Bool) -> Bool {
+  counts.loads.size == earlier.loads.size and every at, was in earlier.loads {
+    counts.loads[at].runs == was.runs + Int(at == position)
+      and counts.loads[at].misses == was.misses + Int(is_miss and at == position)
+      and (at == position or counts.loads[at].waited == was.waited)
+  }
+}
+
+// Whether the throttles are as a load of this address should leave them. A throttle is told of each
+// of its own load's misses, and of each first read of a line that one of its excursions requested.
+// Nothing else changes it.
+spec fn Processor.has_told_throttles(
+  self,
+  earlier: Processor,
+  position: Int,
+  address: Word,
+) -> Bool {
+  @throttles.size == earlier.throttles.size and every load, was in earlier.throttles {
+    @throttles[load]
+      == if earlier.cache.arrival(address) is none and load == position {
+        was.after_miss(@policy)
+      } else if earlier.cache.origin(address) is some(origin) and origin.trigger == load {
+        was.after_credit(origin.excursion)
+      } else {
+        was
+      }
+  }
+}
+
+// Whether this is the register that the load leaves missing, and its guess if words are guessed.
+spec fn Processor.stalls_with(
+  self,
+  code: [Instruction],
+  load: Size,
+  missing: Int,
+  guess: Word?,
+) -> Bool {
+  load < code.size == @guesses.size
+    and missing == code[load].subject
+    and guess == if @features.guess_words { @guesses[load] } else { none }
 }
 
 // Whether the throttles are as the latest real load left them.

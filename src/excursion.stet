@@ -45,6 +45,7 @@ pub fn Excursion.begin(edit self, state: Machine, load: Size, missing: Register,
 
   claim @position == load + 1
   claim every address: Word { @stores.get(address) is none }
+  claim if guess is none { @has_no_guess() }
 
   for register, word in state.registers { @registers[register] = :known(word) }
   @registers[missing] = :unknown(load, guess)
@@ -115,7 +116,7 @@ pub inline fn Excursion.step(
   // A load takes what was stored at its address, or else memory's word if that has arrived. If that
   // gives it neither a word nor a guess, it takes its own guess.
   claim if code.get(old @position) is some(next) and result is not :program_end {
-    guess = guess_at(guesses, old @position, features)
+    guess = if features.guess_words { guesses[old @position] } else { none }
     match (old self).next_address(code) {
       some(:known(address)) => @registers[next.subject] == match (old @stores).get(address) {
         some(:unknown(needs, none)) => :unknown(needs, guess)
@@ -130,6 +131,9 @@ pub inline fn Excursion.step(
       none => true
     }
   }
+
+  // Unless words are guessed, an excursion that begins with no guess never gets one.
+  claim if not features.guess_words and (old self).has_no_guess() { @has_no_guess() }
 
   // No other register changes, so none becomes unknown without a cause.
   claim every register in 0..register_count {
@@ -165,15 +169,8 @@ pub inline fn Excursion.step(
     :write(word) => @registers[current.subject] = :known(word)
     :load(address) => {
       if address >= memory.size { return :program_end }
-      return @load(
-        current.subject,
-        position,
-        address,
-        memory,
-        own_guess,
-        lines.arrival(address),
-        now,
-      )
+      arrival = lines.arrival(address)
+      return @load(current.subject, position, address, memory, own_guess, arrival, now)
     }
     :store(address) => {
       if address >= memory.size { return :program_end }
@@ -283,6 +280,11 @@ spec fn Excursion.writes_next(self, code: [Instruction], register: Int) -> Bool 
 
 spec fn Excursion.knows_operands(self, next: Instruction) -> Bool {
   @registers[next.left] is :known(_) and @registers[next.right] is :known(_)
+}
+
+spec fn Excursion.has_no_guess(self) -> Bool {
+  every register in 0..register_count { @registers[register] is not :unknown(_, some(_)) }
+    and every address: Word { @stores.get(address) is not some(:unknown(_, some(_))) }
 }
 
 // What the instruction does with its operands' words or guesses.

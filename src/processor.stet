@@ -38,7 +38,10 @@ pub type Processor {
 
   pub readonly lookups: Lookups,
 } where @throttles.size == @counts.loads.size == @last_taken.size == @guesses.size
+  // An Origin has room for any position and any row.
   claim @throttles.size <= u32.max_value() and @lookups.rows.size <= 1 + u32.max_value()
+
+  // No count overflows, and each cycle of waiting is counted for one load.
   claim @counts.is_in_range() and @counts.has_shared_out_waits()
 
   // Each miss is counted once, as an excursion that its load's throttle allowed or as paused.
@@ -72,15 +75,19 @@ pub type Processor {
     }
   }
 
-pub fn Processor.new(settings: Settings, code_size: Size, marks: [Mark] = []) -> Processor {
+pub fn Processor.new(settings: Settings, code_size: Size, marks: [Mark]) -> Processor {
   require code_size <= u32.max_value() and marks.size <= u32.max_value()
   require every each_mark in marks { each_mark.position < code_size }
 
   claim never panics
+
+  // It's ready for `run`.
   claim result.lookups.can_end_at(result.counts.time)
   claim result.is_at(0)
     and result.counts.time.instructions == 0
     and not result.counts.time.fills_clock()
+
+  // It has the options that were asked for, and no history.
   claim result.policy == settings.policy and result.throttles.size == code_size
   claim every throttle in result.throttles { throttle.is_fresh() }
   claim result.features.has_marks == (marks.size > 0)

@@ -16,19 +16,14 @@ pub fn Processor.run(
   // No code, however wild, makes an index miss or a count overflow.
   claim never panics
 
-  // Running ahead never changes the answer, the registers or memory. A run that fills the clock
-  // stops there, just as if that had been its limit of steps.
-  claim (result, state) == plain_run(
-    old state,
-    code,
-    if @counts.time.fills_clock() { @counts.time.instructions } else { max_steps },
-  )
-
-  // However long the program runs, neither its excursions nor their counts need more memory.
-  claim never allocates
+  // Running ahead never changes the answer, the registers or memory.
+  claim (result, state) == plain_run(old state, code, @step_limit(max_steps))
 
   // However the run stops, each real instruction and each cycle is in exactly one row.
   claim @lookups.has_shared_out(@counts.time)
+
+  // However long the program runs, neither its excursions nor their counts need more memory.
+  claim never allocates
 
   // Nothing else touches the processor, so the claims on run_steps are about the whole run.
   claim Processor.run_steps.calls.size == 1
@@ -55,17 +50,15 @@ inline fn Processor.run_steps(
   max_steps: Size,
   features: Features,
 ) -> Ending {
-  proved require @counts.time.instructions == 0 and not @counts.time.fills_clock()
   require code.size == @throttles.size
+  proved require @counts.time.instructions == 0 and not @counts.time.fills_clock()
   proved require @is_at(0) and @lookups.can_end_at(@counts.time) and features == @features
 
+  // These repeat the first three claims of `run`, which gets them from here. Their proofs need the
+  // loop, and `run` only chooses a copy of it.
   claim never panics
+  claim (result, state) == plain_run(old state, code, @step_limit(max_steps))
   claim @lookups.has_shared_out(@counts.time)
-  claim (result, state) == plain_run(
-    old state,
-    code,
-    if @counts.time.fills_clock() { @counts.time.instructions } else { max_steps },
-  )
 
   // The only addresses that reach a cache are a real load's, and the one that an excursion's step
   // has just asked for.
@@ -106,6 +99,9 @@ inline fn Processor.run_steps(
     is_as_last_load_left(processor.throttles, old @throttles)
   }
 
+  claim never uses Excursion.begin except [Processor.time_load]
+  claim never uses Excursion.step except [Processor.time_load]
+
   // A load's guess is the word that it got when it last finished, and never the one that it awaits.
   claim before Processor.time_load(processor, _, _, _, _, _, _) {
     processor.features == old @features and processor.guesses_latest_words(old @guesses)
@@ -118,8 +114,8 @@ inline fn Processor.run_steps(
     @counts.time.instructions == max_steps or @counts.time.fills_clock()
   }
 
-  // Or the cycles when only waiting. Those follow from each real load's address and place in the
-  // run.
+  // No excursion or guess changes the cycles when only waiting, which follow from each real load's
+  // address and place in the run.
   claim before Processor.time_load(processor, _, _, _, address, step, _) {
     last Machine.step returned :loaded(loaded)
       and address == loaded
@@ -128,9 +124,6 @@ inline fn Processor.run_steps(
   }
 
   claim @has_last_baseline(old self)
-
-  claim never uses Excursion.begin except [Processor.time_load]
-  claim never uses Excursion.step except [Processor.time_load]
 
   // Every request reaches the cache, and is counted once. It's useful just if a real load is the
   // first to read its line, and is otherwise wasted. An impossible one is neither.
@@ -180,6 +173,7 @@ inline fn Processor.run_steps(
   :out_of_steps
 }
 
+// Begins what the next instruction is marked with, unless that instruction will fault.
 inline fn Processor.follow_mark(edit self, state: Machine, code: [Instruction], step: Size) {
   proved require @lookups.can_end_at(@time_at(step))
 

@@ -18,11 +18,15 @@ inline fn Processor.run_ahead(
   proved require @counts.events() + (arrives - missed - 1) <= @counts.time.waited
 
   claim never panics
+
+  // The real run can go on as it was.
   claim @cache.is_asked_by(arrives) and @counts.is_in_range()
   claim every position, load in @counts.loads { load.runs == (old @counts).loads[position].runs }
   claim @lookups.is_in_same_work(old @lookups)
-  claim @throttles == old @throttles and Excursion.begin.calls.size == 1
-  claim has_counted(@counts, old @counts)
+  claim @throttles == old @throttles
+
+  // There's one excursion, and each of its requests is counted once.
+  claim Excursion.begin.calls.size == 1 and has_counted(@counts, old @counts)
 
   // A request is what a step has just asked for, and is credited to the excursion that made it.
   claim before Cache.request_early(_, address, _, origin) {

@@ -14,6 +14,8 @@ inline fn Processor.time_load(
   proved require @is_at(step) and not @counts.time.fills_clock() and features == @features
 
   claim never panics
+
+  // The real run can go on, and each request so far is counted once.
   claim @can_go_on_from(old self, step + 1) and has_counted(@counts, old @counts)
 
   // The processor that only waits sees this load, and nothing of any excursion.

@@ -8,6 +8,11 @@ spec fn Processor.is_at(self, step: Int) -> Bool {
     and every load in @counts.loads { load.runs <= step }
 }
 
+// A run that has filled the clock stops there, just as if that had been its limit of steps.
+spec fn Processor.step_limit(self, max_steps: Int) -> Int {
+  if @counts.time.fills_clock() { @counts.time.instructions } else { max_steps }
+}
+
 // Whether the run can go on at this step, after a load that found the processor as `earlier`.
 spec fn Processor.can_go_on_from(self, earlier: Processor, step: Int) -> Bool {
   @is_at(step)

@@ -80,7 +80,7 @@ pub fn Lookups.new(marks: [Mark]) -> Lookups {
 pub inline fn Lookups.entry_at(self, position: Size) -> Entry? { try @entries.get(position) }
 
 // Ends the work that's under way, and begins work in this row. `now` is the whole run so far.
-pub fn Lookups.begin(edit self, row: Size, key: Word, now: Time) {
+pub inline fn Lookups.begin(edit self, row: Size, key: Word, now: Time) {
   proved require row < @rows.size and @can_end_at(now)
 
   claim never panics
@@ -93,7 +93,7 @@ pub fn Lookups.begin(edit self, row: Size, key: Word, now: Time) {
 }
 
 // Ends the work that's under way, which leaves the run outside.
-pub fn Lookups.end(edit self, now: Time) {
+pub inline fn Lookups.end(edit self, now: Time) {
   proved require @can_end_at(now)
 
   claim never panics

@@ -49,7 +49,7 @@ pub inline fn Machine.step(edit self, code: [Instruction]) -> Event {
 }
 
 // Whether the next step will fault, and so carry out no instruction.
-pub fn Machine.will_fault(self, code: [Instruction]) -> Bool {
+pub inline fn Machine.will_fault(self, code: [Instruction]) -> Bool {
   current = code.get(@position) else return true
   match current.action(@registers[current.left], @registers[current.right]) {
     :load(address) | :store(address) => address >= @memory.size

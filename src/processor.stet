@@ -1,7 +1,7 @@
 // The processor's state, and what's always true of it. Each of its three jobs has a part: `run`
 // steps the machine and calls `time_load` at each load, which calls `run_ahead` while a miss waits.
 import ./cache { Access, Cache, Cycle, Latency, LineCount, Origin }
-import ./clock { Time, max_instructions }
+import ./clock { Time, max_instructions, max_waited }
 import ./counts { Counts, LoadCounts, no_count_is_above_the_events }
 import ./excursion { Excursion, guess_at }
 import ./features { Features }
@@ -66,14 +66,7 @@ pub type Processor {
   claim if @features.has_marks { @waste_covers_unread_lines() }
 
   // An unread line's origin is a load, and an excursion that has really started.
-  claim every address: Word {
-    if @cache.origin(address) is some(origin) {
-      origin.load < @throttles.size
-        and origin.trigger < @throttles.size
-        and origin.row < @lookups.rows.size
-        and origin.excursion <= @throttles[origin.trigger].excursions
-    }
-  }
+  claim @has_real_origins()
 
 pub fn Processor.new(settings: Settings, code_size: Size, marks: [Mark]) -> Processor {
   require code_size <= u32.max_value() and marks.size <= u32.max_value()

@@ -132,10 +132,8 @@ inline fn Processor.run_steps(
   for step in 0..max_steps {
     invariant state == plain_run.given(old state, code, max_steps).after(step).state
     invariant @lookups.can_end_at(@time_at(step)) and features == @features
-    invariant if features.has_marks { @has_shared_out_tallies() }
-    invariant if features.has_marks { @waste_covers_unread_lines() }
-
-    invariant @is_at(step) and not @counts.time.fills_clock()
+    invariant if @features.has_marks { @has_shared_out_tallies() and @waste_covers_unread_lines() }
+    invariant @is_at(step) and not @counts.time.fills_clock() and @has_real_origins()
     invariant has_counted(@counts, old @counts)
     invariant is_as_last_load_left(@throttles, old @throttles)
     invariant @guesses_latest_words(old @guesses)
@@ -143,7 +141,8 @@ inline fn Processor.run_steps(
 
     position = state.position
     if features.has_marks { @follow_mark(state, code, step) }
-    prove if features.has_marks { @waste_covers_unread_lines() }
+    prove @has_real_origins()
+    prove if @features.has_marks { @has_shared_out_tallies() and @waste_covers_unread_lines() }
 
     match state.step(code) {
       :ran => {}
@@ -153,6 +152,16 @@ inline fn Processor.run_steps(
 
         // The load has only now finished, so its own excursion couldn't guess this word.
         if features.guess_words { @guesses[position] = state.memory[address] }
+        prove is_latest_word(state.memory[address], position)
+        prove every load, guess in @guesses {
+          if load != position
+              and features.guess_words
+              and Processor.time_load(position: load) called {
+            is_latest_word(guess, load)
+          }
+        }
+
+        prove @guesses_latest_words(old @guesses)
         if @counts.time.fills_clock() {
           proof limit_is_ignored(old state, code, max_steps, step + 1, step + 1)
           prove state == plain_run.given(old state, code, step + 1).after(step + 1).state

@@ -49,6 +49,7 @@ inline fn Processor.time_load(
   now = @time_at(step).cycles()
   access = @wait_for_line(position, address, now)
   if access.origin is some(origin) { @credit_request(origin, features) }
+  prove @counts.events() + access.wait <= @counts.time.waited
   if access.is_miss and @admit_miss(position, features) {
     @run_ahead(state, code, position, now, now + access.wait, features)
   }
@@ -56,11 +57,21 @@ inline fn Processor.time_load(
 
 // Times the load on the processor that only waits.
 inline fn Processor.time_baseline(edit self, address: Word, step: Size) {
+  proved require @is_at(step) and not @counts.time.fills_clock()
+
   access = @baseline_cache.read(address, @time_at(step).baseline_cycles())
   @counts.time.baseline_waited += access.wait
 }
 
 inline fn Processor.wait_for_line(edit self, position: Size, address: Word, now: Cycle) -> Access {
+  proved require position < @throttles.size and @counts.loads[position].runs <= max_instructions
+  proved require @counts.time.waited <= max_waited
+  proved require 0 <= now <= max_instructions + max_waited and @cache.is_asked_by(now)
+
+  claim never panics
+  claim @counts.events() == (old @counts).events()
+
+  prove @counts.loads[position].waited <= @counts.time.waited
   access = @cache.read(address, now)
   @counts.time.waited += access.wait
   @counts.loads[position].runs += 1
@@ -70,6 +81,11 @@ inline fn Processor.wait_for_line(edit self, position: Size, address: Word, now:
 
 // A real load is the first to read a line, so its early request was useful, as was that excursion.
 inline fn Processor.credit_request(edit self, origin: Origin, features: Features) {
+  proved require @can_credit(origin) and features == @features
+
+  claim never panics
+  claim @counts.events() == (old @counts).events()
+
   edit load = @counts.loads[origin.load]
   count(edit load, edit @lookups, origin.row, :useful, features, origin.is_across)
   @throttles[origin.trigger].credit(origin.excursion)
@@ -77,6 +93,15 @@ inline fn Processor.credit_request(edit self, origin: Origin, features: Features
 
 // Counts a miss, and returns whether its load's throttle lets it start an excursion.
 inline fn Processor.admit_miss(edit self, position: Size, features: Features) -> Bool {
+  proved require position < @throttles.size and features == @features
+  proved require @counts.events() < @counts.time.waited
+
+  claim never panics
+  claim @counts.events() == (old @counts).events() + 1
+
+  proof no_count_is_above_the_events(@counts)
+  proof no_row_is_above_the_events(@lookups, @counts, @lookups.current)
+  prove @throttles[position].excursions <= @counts.time.waited
   edit load = @counts.loads[position]
   load.misses += 1
   if @throttles[position].admit(@policy) {

@@ -32,6 +32,28 @@ spec fn Processor.waste_covers_unread_lines(self) -> Bool {
   every at, row in @lookups.rows { row.tally.wasted() >= @cache.unread_for_row(at) }
 }
 
+spec fn Processor.has_real_origins(self) -> Bool {
+  every address: Word {
+    if @cache.origin(address) is some(origin) { @is_real_origin(origin) }
+  }
+}
+
+spec fn Processor.is_real_origin(self, origin: Origin) -> Bool {
+  origin.load < @throttles.size
+    and origin.trigger < @throttles.size
+    and origin.row < @lookups.rows.size
+    and origin.excursion <= @throttles[origin.trigger].excursions
+}
+
+// Whether this request still counts as wasted, though its line is no longer among the unread.
+spec fn Processor.can_credit(self, origin: Origin) -> Bool {
+  @is_real_origin(origin)
+    and @counts.loads[origin.load].tally.wasted() > @cache.unread(origin.load)
+    and if @features.has_marks {
+      @lookups.rows[origin.row].tally.wasted() > @cache.unread_for_row(origin.row)
+    }
+}
+
 // Whether each load's counts have grown by just what the steps and the reads so far have returned.
 spec fn has_counted(counts: Counts, earlier: Counts) -> Bool {
   steps = Excursion.step.calls
@@ -128,12 +150,16 @@ spec fn baseline_after(earlier: Cache, waited: Int, address: Word, step: Int) ->
 spec fn Processor.guesses_latest_words(self, at_first: [Word?]) -> Bool {
   @guesses.size == at_first.size and every load, guess in @guesses {
     if @features.guess_words and Processor.time_load(position: load) called {
-      last Processor.time_load(state: real, position: load, address: source) returned _
-        and guess == real.memory.get(source)
+      is_latest_word(guess, load)
     } else {
       guess == at_first[load]
     }
   }
+}
+
+spec fn is_latest_word(word: Word?, load: Size) -> Bool {
+  last Processor.time_load(state: real, position: load, address: source) returned _
+    and word == real.memory.get(source)
 }
 
 proof fn no_row_is_above_the_events(by_kind: Lookups, counts: Counts, at: Size) {

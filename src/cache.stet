@@ -130,8 +130,6 @@ pub spec fn Cache.unread(self, load: Int) -> Int {
 
 // The same, for a row of the table of lookups.
 pub spec fn Cache.unread_for_row(self, row: Int) -> Int {
-  opaque
-
   claim result >= 0
 
   @sets.sum(set => set.lines.count(line => line.origin?.row == row))

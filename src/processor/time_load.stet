@@ -63,6 +63,9 @@ inline fn Processor.time_baseline(edit self, address: Word, step: Size) {
   @counts.time.baseline_waited += access.wait
 }
 
+// Times the load on the processor that runs ahead. This and the next two say how many events they
+// add. That shows that a miss's wait also covers its excursion's events, so that no count
+// overflows.
 inline fn Processor.wait_for_line(edit self, position: Size, address: Word, now: Cycle) -> Access {
   proved require position < @throttles.size and @counts.loads[position].runs <= max_instructions
   proved require @counts.time.waited <= max_waited

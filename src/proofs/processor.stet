@@ -157,6 +157,7 @@ spec fn Processor.guesses_latest_words(self, at_first: [Word?]) -> Bool {
   }
 }
 
+// Whether the load got this word the last time that it was timed.
 spec fn is_latest_word(word: Word?, load: Size) -> Bool {
   last Processor.time_load(state: real, position: load, address: source) returned _
     and word == real.memory.get(source)

@@ -1,9 +1,49 @@
 # runahead
 
-Shows why some lookups overlap their memory delays and others can't. It runs byte programs on an
-invented processor that doesn't sit still at a slow load. The processor saves its registers, marks
-the missing value unknown, and carries on just to request more data early. When the load returns, it
-throws that *excursion* away and resumes.
+runahead shows the developers of a search index why some lookups overlap their memory delays and
+others can't. You write a lookup in a small assembly language, and it runs that on an invented
+processor that doesn't sit still at a slow load. The processor saves its registers, marks the missing
+value unknown, and carries on just to request more data early. When the load returns, it throws that
+*excursion* away and resumes. A report says how much that helped.
+
+It makes three promises, which are [proved](#whats-proved):
+
+1. Provisional work never changes real memory or the final answer.
+2. An address that's computed from an unknown value is never requested.
+3. A load whose recent excursions found nothing useful starts no more until a set number of misses
+   has passed.
+
+## A first run
+This is examples/postings.asm. It builds a list of 2,000 books, and then looks up each one's length.
+An instruction names the register that it writes first, and an address is in brackets.
+
+```
+; Adds up the lengths of the books in a posting list. Each address comes from the list, which is
+; mostly in the cache, and not from the length before it. So the waits overlap.
+count = 2000
+postings = 0
+lengths = 2048
+.memory 200000
+
+; Post every 97th book, and give it a length.
+        set r15, count
+build:  mul r2, r1, 97
+        store r2, [r1 + postings]
+        band r3, r2, 255
+        store r3, [r2 + lengths]
+        add r1, r1, 1
+        blt r1, r15, build
+
+        set r1, 0
+next:   load r2, [r1 + postings]
+        load r3, [r2 + lengths]
+        add r4, r4, r3
+        add r1, r1, 1
+        blt r1, r15, next
+        halt r4
+```
+
+From the top of the project, build the command, assemble the source into a byte program, and run that:
 
     stet build -o tmp/runahead
     tmp/runahead assemble examples/postings.asm -o tmp/postings.bin
@@ -30,6 +70,21 @@ at  load              runs  misses  waited  excursions  paused  useful  wasted  
  9  r3, [r2 + 2048]  2,000     125  12,500         125       0   1,875       0         516  load 8
 ```
 
+- **The answer** is the register that `halt` named.
+- **The cycles** compare this processor with one that only waits. Every instruction takes one cycle, but
+  a load first waits for its *line* of 16 words. If that's neither in the cache nor on its way, the load
+  *misses*, and waits 100 cycles.
+- **The early requests** are the lines that excursions asked for. One is *useful* if a real load goes on
+  to read it, and otherwise *wasted*. It's *impossible* if the excursion didn't know the address.
+- **The excursions** keep their stores in a small *scratch store*, and end if it has no room for one.
+  They guess any branch on an unknown value. A load whose excursions keep finding nothing useful is
+  *paused*, and its misses start none for a while. None of that happened here.
+- **The table** shows where the gain came from. Load 8 reads the list, and load 9 reads a length. Load 9
+  missed once in every 16 books, and each of its excursions requested the other 15 lengths and the
+  list's next line. Lengths beyond those were impossible, as they needed load 8's word from that line.
+
+There are five programs in examples/:
+
 | Example | Lookup | Speed | Why |
 |-|-|-|-|
 | postings.asm | A posting list | 6.78x | The addresses don't depend on each other |
@@ -38,11 +93,94 @@ at  load              runs  misses  waited  excursions  paused  useful  wasted  
 | catalog.asm | Three kinds, with marks | 2.15x | See [Each kind of lookup](#each-kind-of-lookup) |
 | lengths.asm | Lists that begin with their length | 3.97x | See [Guessing a missing word](#guessing-a-missing-word) |
 
+## Writing programs
+There are 16 registers of 32 bits, and r0 is always zero. Memory is up to 2^24 words, and an address
+counts words. Arithmetic wraps, comparisons are unsigned, and a shift's count is taken modulo 32.
+
+| Opcode | Write | Meaning |
+|-|-|-|
+| 0 | `halt r1` | Stops, with r1 as the answer |
+| 1, 2 | `load r1, [r2 + r3 + 5]`, `store` | Reads or writes r1. Any part of the address can be left out |
+| 3 to 11 | `add r1, r2, r3 + 5`, `sub`, `mul`, `band`, `bor`, `bxor`, `shl`, `shr`, `less` | Sets r1 from r2 and the last operand, which is a register, a constant or their sum. `less` gives 1 or 0 |
+| 12 to 15 | `beq r2, r3, label`, `bne`, `blt`, `bge` | Branches if r2 is =, ≠, < or ≥ r3 |
+| | `set r1, 5`, `jump label` | Short for `add r1, r0, 5` and `beq r0, r0, label` |
+| | `.memory 1000`, then `.words 1, 2, 3` | Memory's size, and its contents from address 0 on. The rest is zero |
+| | `.lookup title, r7` | Marks the next instruction: a lookup of the kind `title` begins there. Its key is r7's value just before that instruction |
+| | `.done` | Marks the next instruction: work outside any lookup begins there |
+| | `label:`, `name = 0x10`, `; comment` | A constant is a sum of numbers and names, such as `name + -1` |
+
+Lines end with LF or CR LF. `assemble` refuses a line that has a CR with more than white space on both
+sides of it, even in a comment. It names the first such line, ahead of any other mistake in a line.
+
+### Labels and marks
+A label names the first instruction or `.words` line that's on its own line or below it. Blank lines,
+comments, other labels, `name = …` lines, marks and `.memory` are passed over.
+
+| If it names | The label is |
+|-|-|
+| a `.words` line | The address at which that line's words begin. The line may have none, so `end: .words` is the address just past the data above it |
+| an instruction | That instruction's position, counting from 0 |
+| neither | The position just past the last instruction |
+
+Data may come before, between or after the instructions, but its words have to be below `.memory`.
+A label is the same plain number wherever it's used: in an address, a constant, a `.words` line, or
+a `name = …` line below the label.
+
+    .memory 64
+    postings: .words 2, 0            ; postings is 0
+    lengths:  .words 100, 200, 300   ; lengths is 2
+    load r1, [postings]
+    load r2, [r1 + lengths]
+    halt r2                          ; The answer is 300.
+
+`assemble` refuses a branch or jump whose target has a label on data in it, alone or in a sum, even if
+it would never run. **A name from a `name = …` line is a plain number, and isn't checked.** So after
+`again = lengths`, `jump again` is accepted, and goes to instruction 2.
+
+A mark takes no position and no cycle. It needs an instruction below it, and an instruction can have
+only one. A kind's name is spelled like a label's, but never clashes with one, and several marks may
+name one kind.
+
+### Byte programs
+A byte program is `RUNA`, the number of instructions, memory's size in words, the instructions, and
+then memory's first words, to the end of the file. So you can append an index of your own to one
+with `cat`. An instruction is its opcode, a byte each for the registers that are called r1, r2 and r3
+above, and its constant. Numbers are 32 bits, little-endian.
+
+A program with marks begins with `RUNM` in place of `RUNA`. Between its instructions and its words,
+it has the number of marks, which is at least 1, and then each mark, in the code's order. A mark is
+three numbers and then its kind's name, with no padding. The numbers are its instruction's position,
+its key's register and the name's length in bytes. For `.done`, the last two are 0. The words still
+come last, so `cat` still works.
+
+**A byte program that's cut short between two data words** gets no warning. It still runs, with zeros
+for the words that it lost, and so may give another answer.
+
+## Options of `run`
+| Option | Default | Meaning |
+|-|-|-|
+| `--latency` | 100 | Cycles that memory takes to answer, from 1 to 1,000,000 |
+| `--cache-lines` | 512 | Lines of 16 words in the four-way cache, a power of two from 4 to 2^20 |
+| `--scratch-words` | 16 | Addresses that one excursion can store to, up to 64 |
+| `--patience` | 4 | A load is paused after this many excursions in a row that found nothing useful |
+| `--pause` | 32 | How many of that load's misses the pause lasts. 0 turns pauses off |
+| `--guess-words` | off | An excursion [guesses](#guessing-a-missing-word) the words that it doesn't have. It takes no value |
+| `--max-steps` | 2^56, the most | Gives up after this many real instructions |
+
+`--max-steps` doesn't count provisional instructions, and each excursion can run nearly as many as the
+latency. So **a run at a huge latency can take minutes,** and it prints nothing until it ends.
+
+A run also gives up when the clock runs out, which is once its loads have waited for more than
+9 × 10^18 cycles, with or without running ahead. That takes days, even at the largest latency.
+
+The exit code is 0 if the program halted, 1 if it faulted or the run gave up (the report is still
+printed), 2 for a bad option or file, and 3 if output couldn't be written.
+
 ## Reading the report
 A speed is the cycles when only waiting, divided by the cycles when running ahead. Every speed is that
 exact quotient rounded to two decimals, and a tie goes up.
 
-The table has a row for each load, and `at` is its position in the code, counting from 0.
+The table of loads has a row for each load, and `at` is its position in the code, counting from 0.
 
 | Column | It counts |
 |-|-|
@@ -134,26 +272,6 @@ loans        500           500      500        50,500  101.00        1  31522   
 - **loans** is one load, with nothing of its own to overlap. All 500 were requested during `books`, so
   each takes one cycle.
 
-## Options of `run`
-| Option | Default | Meaning |
-|-|-|-|
-| `--latency` | 100 | Cycles that memory takes to answer, from 1 to 1,000,000 |
-| `--cache-lines` | 512 | Lines of 16 words in the four-way cache, a power of two from 4 to 2^20 |
-| `--scratch-words` | 16 | Addresses that one excursion can store to, up to 64 |
-| `--patience` | 4 | A load is paused after this many excursions in a row that found nothing useful |
-| `--pause` | 32 | How many of that load's misses the pause lasts. 0 turns pauses off |
-| `--guess-words` | off | An excursion [guesses](#guessing-a-missing-word) the words that it doesn't have. It takes no value |
-| `--max-steps` | 2^56, the most | Gives up after this many real instructions |
-
-`--max-steps` doesn't count provisional instructions, and each excursion can run nearly as many as the
-latency. So **a run at a huge latency can take minutes,** and it prints nothing until it ends.
-
-A run also gives up when the clock runs out, which is once its loads have waited for more than
-9 × 10^18 cycles, with or without running ahead. That takes days, even at the largest latency.
-
-The exit code is 0 if the program halted, 1 if it faulted or the run gave up (the report is still
-printed), 2 for a bad option or file, and 3 if output couldn't be written.
-
 ### Guessing a missing word
 With `--guess-words`, an excursion that doesn't have a load's word carries on with a guess: the word
 that the same load got the last time that it really finished. That goes for the stalled load, and for
@@ -179,157 +297,57 @@ list, each about as long as the one before:
 | spread | 26,920 | 17,920 | Each entry has its own line. The excursion now stays in the list and requests them all, so most lists wait once and not twice |
 | packed | 6,576 | 10,276 | The entries share the length's line. The excursion used to leave each list after one entry, and so reached many more lists |
 
-## Writing programs
-There are 16 registers of 32 bits, and r0 is always zero. Memory is up to 2^24 words, and an address
-counts words. Arithmetic wraps, comparisons are unsigned, and a shift's count is taken modulo 32.
-
-| Opcode | Write | Meaning |
-|-|-|-|
-| 0 | `halt r1` | Stops, with r1 as the answer |
-| 1, 2 | `load r1, [r2 + r3 + 5]`, `store` | Reads or writes r1. Any part of the address can be left out |
-| 3 to 11 | `add r1, r2, r3 + 5`, `sub`, `mul`, `band`, `bor`, `bxor`, `shl`, `shr`, `less` | Sets r1 from r2 and the last operand, which is a register, a constant or their sum. `less` gives 1 or 0 |
-| 12 to 15 | `beq r2, r3, label`, `bne`, `blt`, `bge` | Branches if r2 is =, ≠, < or ≥ r3 |
-| | `set r1, 5`, `jump label` | Short for `add r1, r0, 5` and `beq r0, r0, label` |
-| | `.memory 1000`, then `.words 1, 2, 3` | Memory's size, and its contents from address 0 on. The rest is zero |
-| | `.lookup title, r7` | Marks the next instruction: a lookup of the kind `title` begins there. Its key is r7's value just before that instruction |
-| | `.done` | Marks the next instruction: work outside any lookup begins there |
-| | `label:`, `name = 0x10`, `; comment` | A constant is a sum of numbers and names, such as `name + -1` |
-
-Lines end with LF or CR LF. `assemble` refuses a line that has a CR with more than white space on both
-sides of it, even in a comment. It names the first such line, ahead of any other mistake in a line.
-
-A label names the first instruction or `.words` line that's on its own line or below it. Blank lines,
-comments, other labels, `name = …` lines, marks and `.memory` are passed over.
-
-| If it names | The label is |
-|-|-|
-| a `.words` line | The address at which that line's words begin. The line may have none, so `end: .words` is the address just past the data above it |
-| an instruction | That instruction's position, counting from 0 |
-| neither | The position just past the last instruction |
-
-Data may come before, between or after the instructions, but its words have to be below `.memory`.
-A label is the same plain number wherever it's used: in an address, a constant, a `.words` line, or
-a `name = …` line below the label.
-
-    .memory 64
-    postings: .words 2, 0            ; postings is 0
-    lengths:  .words 100, 200, 300   ; lengths is 2
-    load r1, [postings]
-    load r2, [r1 + lengths]
-    halt r2                          ; The answer is 300.
-
-`assemble` refuses a branch or jump whose target has a label on data in it, alone or in a sum, even if
-it would never run. **A name from a `name = …` line is a plain number, and isn't checked.** So after
-`again = lengths`, `jump again` is accepted, and goes to instruction 2.
-
-A mark takes no position and no cycle. It needs an instruction below it, and an instruction can have
-only one. A kind's name is spelled like a label's, but never clashes with one, and several marks may
-name one kind.
-
-A byte program is `RUNA`, the number of instructions, memory's size in words, the instructions, and
-then memory's first words, to the end of the file. So you can append an index of your own to one
-with `cat`. An instruction is its opcode, a byte each for the registers that are called r1, r2 and r3
-above, and its constant. Numbers are 32 bits, little-endian.
-
-A program with marks begins with `RUNM` in place of `RUNA`. Between its instructions and its words,
-it has the number of marks, which is at least 1, and then each mark, in the code's order. A mark is
-three numbers and then its kind's name, with no padding. The numbers are its instruction's position,
-its key's register and the name's length in bytes. For `.done`, the last two are 0. The words still
-come last, so `cat` still works.
-
-**A byte program that's cut short between two data words** gets no warning. It still runs, with zeros
-for the words that it lost, and so may give another answer.
-
 ## What's proved
-These rules are proved of the emulated processor. They rest on things that are
-[only tested](#whats-only-tested): what each instruction does, how long a load waits, which line is
-evicted, how far an excursion gets, and that the report totals and prints what was counted. So no
-figure for cycles or speed is proved to be right.
+The three promises hold for any program and any options:
 
-**The answer**
-- A run ends with the same answer or fault, registers and memory as it would with no cache and no
-  excursions.
-- Only real instructions are counted, and no excursion affects the cycles when only waiting. So no
-  guess, right or wrong, changes these or the answer.
-- If the clock runs out, both rules hold up to where the run stopped, and a guess can move that point.
+1. **A run ends with the same answer or fault, registers and memory** as it would with no cache and no
+   excursions. No excursion, guess or mark changes those, the instructions or the cycles when only
+   waiting. If the clock runs out, this holds up to where the run stopped, and a guess can move that point.
+2. **A load with an unknown register in its address requests nothing,** and counts as impossible. A word
+   that hasn't arrived is unknown, even if there's a guess at it, and so is whatever is calculated from
+   one. A guessed branch makes nothing unknown, so a counter that runs up to a guess can still make an
+   address.
+3. **A load is paused just when it has run out of patience.** It sits out exactly the set number of
+   misses, and then has its full patience again. Every other miss starts one excursion, which counts
+   against that patience until a real load reads a line that it, or a later one of that load's, requested.
 
-**Unknown values,** which include guessed ones
-- A calculation is unknown just if one of its operands is.
-- An excursion's load is impossible just if a register in its address is unknown. It then requests
-  nothing, and its value is unknown.
-- A load from a known address takes what the excursion stored there, or else memory's word if that has
-  arrived, and is otherwise unknown. It requests exactly that address, unless that's outside memory,
-  in the scratch store, in the cache or on its way.
-- A calculation or a load changes only the register that it writes, and nothing else changes any.
-- Each value that an excursion knows is the one that the real run would have there, until it guesses
-  a branch or skips a store whose address is unknown. After that, it may request an address that the
-  real run never uses. A guessed branch makes nothing unknown, so a counter that runs up to a guess
-  can still make an address.
-- An excursion never uses a word that hasn't arrived. That includes the word that's being waited for,
-  and any that the same excursion requested. A guess may still be an earlier copy of such a word.
-- Only real loads and an excursion's requests bring lines into the cache. A line isn't requested again
-  until it's evicted, though that can happen even before it arrives.
+These are proved too:
 
-**Guessed words**
-- With `--guess-words`, a load's guess is the word that it got when it last really finished, and it has
-  none until then. The stalled load takes its guess, and so does any other that gets neither a word
-  nor a stored guess. Without the option, an excursion has no guessed word.
-- An unknown calculation has a guess just if each operand is known or guessed. The guess is the result
-  of calculating with those.
-- A guess that's stored at a known address is loaded back as it was.
-- A branch is guessed just if an operand is unknown. If each operand is known or guessed, it goes as
-  they say. That it otherwise goes as it last really did is only tested.
+- **Known values.** What an excursion knows is what the real run would have there, until it guesses a
+  branch or skips a store to an unknown address. After that, it may request an address that the real
+  run never uses.
+- **Requests.** An excursion requests a load's known address unless that's outside memory, in the scratch
+  store, in the cache or on its way. Only that and real loads bring lines in. A line isn't requested
+  again until it's evicted, though that can happen even before it arrives.
+- **Guessed words** are remembered, calculated with, stored and branched on [as above](#guessing-a-missing-word),
+  and there are none without the option. An excursion never uses a word that hasn't arrived, though a
+  guess may be an earlier copy of one.
+- **Counts.** Each miss, wait and early request is counted once, for its own load. However a run stops,
+  the table of lookups adds up to its instructions, both kinds of cycles, its early requests and its
+  misses during a pause. No count in that table is negative.
+- **The scratch store** keeps each store to a known address, or else the excursion ends. It returns the
+  last value put at an address, and refuses only a new address when it's full. A run allocates no memory
+  between its first instruction and its last.
+- **No program file crashes `run`,** from reading the file to printing the report, if the computer has
+  enough memory. That doesn't cover `assemble`, or reading the command line and printing an error.
 
-**Counts and pauses**
-- Each early request is counted once, for the load that it's for. It's useful if a real load reads
-  its line before that's evicted, and otherwise wasted. Neither count is ever negative, and an
-  impossible request is in neither.
-- A load is paused just when it has run out of patience. It then sits out exactly the set number of
-  misses, and starts an excursion at the next. An excursion counts against the load's patience until
-  a real load reads a line that it, or a later excursion of that load, requested. A pause restores
-  the load's patience.
-- The processor obeys that throughout a run. A miss in a pause runs nothing ahead, every other miss
-  starts one excursion, and each is counted for its load as one or the other.
-
-**Waits and kinds of lookup**
-- The loads' waits add up to the cycles running ahead, less the instructions. Each wait is counted for
-  the load that waited, and for no other.
-- However a run stops, the rows of the table of lookups add up to its instructions, its cycles and its
-  cycles when only waiting. With any mark, they also add up to its useful, wasted and impossible
-  requests, and to its misses during a pause. Which row gets each is only tested.
-- No count in a row is negative. A row has no more lookups than instructions, and no more `across`
-  than `useful`.
-- Marks never change the answer or fault, the registers or memory, since what's proved of the answer
-  holds with any marks. That they change no cycle and no other count is only tested.
-
-**The scratch store**
-- A provisional store to a known address goes into the scratch store, or else ends the excursion.
-- The scratch store returns the last value put at each address, never holds more than it has room
-  for, and refuses only a new address when it's full. Storing to an address again takes no more room.
-- A run allocates no memory between its first instruction and its last.
-
-**Crashes**
-- No program file crashes `run`, whatever its bytes and the options, from reading the file to
-  printing the report. That assumes that the computer has enough memory. It doesn't cover `assemble`,
-  or reading the command line and printing an error.
+The claims are beside the code that they're about. Nothing in src/proofs ever runs in the program, and
+nor does any `spec fn` or `proof fn`.
 
 ## What's only tested
-- **The way in and out:** that the processor gets the program that's in the file and the options that
-  you gave, and that the report prints its answer and its counts. These have example tests, and
-  generated programs are written as bytes and read back.
-- **Instructions and timing:** what each instruction does, the cycles, which line is evicted, which way
-  each branch last went, and where an excursion ends. Also `needs`, `branches guessed` and
-  `ended by a full scratch store`. These and all the other counts are compared with a slow, plain model
-  of the processor, on random programs and on long runs, with and without `--guess-words`. Without it,
-  they're also checked to be the same however late the clock starts.
-- **Marks:** each row's counts, its slowest lookup and its key are compared with that model too. Random
-  programs are run with and without marks, to check that they end the same way and that the report
-  only gains a table. The printed columns are added up and compared with the printed totals.
-- **Speeds:** the printed ones are checked against the exact quotient, for generated cycles and at ties.
-- **Labels:** what each stands for, and which instruction each mark is on, is compared with a plain
-  model too, on generated sources. Others are run to check that a load from a label gives its first word,
-  and that a branch to a label goes on from there, or is refused if that names data.
-- **Line ends:** generated sources with CRs anywhere check which line is refused, and that a CR hides
-  nothing in one that's accepted.
-- **The rest** of the assembler has example tests, which include the exact bytes of every operation.
-  Its indexes and counters are checked as it runs.
+The proofs rest on these parts, so **no figure for cycles or speed is proved to be right.**
+
+- **Instructions and timing:** what each instruction does, how long a load waits, which line is evicted,
+  which way each branch last went, and how far an excursion gets. These and every count, including
+  `needs`, `branches guessed` and `ended by a full scratch store`, are compared with a slow, plain model
+  on random programs and long runs.
+- **Marks:** which row gets each count, and its slowest lookup and key, are compared with that model too.
+  Random programs check that marks change no cycle and no other count.
+- **The way in and out:** that the processor gets the program in the file and the options that you gave,
+  and that the report totals, rounds and prints what was counted.
+- **The assembler:** labels, marks and line ends are tested on generated sources, and the rest by
+  examples, which include the exact bytes of every operation. Its indexes and counters are checked as
+  it runs.
+
+`stet prove --thorough` checks the proofs, and `stet test --thorough --scripts` runs the tests. Those in
+src/commands run the whole command.

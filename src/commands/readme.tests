@@ -35,12 +35,29 @@ fn strided_loop(stride: Int) -> Text {
 }
 
 test "a posting list's lookups overlap" with scenarios {
-  with_tool(() => {
-    printed = report_for(postings)
-    expect line_of(printed, "Answer:") == "254872"
-    expect line_of(printed, "Running ahead is") == "6.78 times as fast."
-    expect line_of(printed, " 9") == "r3, [r2 + 2048] 2,000 125 12,500 125 0 1,875 0 516 load 8"
-  })
+  printed = """
+    Answer: 254872
+
+    Instructions            22,003
+    Cycles, running ahead   34,603
+    Cycles, only waiting   234,503
+    Running ahead is 6.78 times as fast.
+
+    Useful early requests            1,999
+    Wasted early requests                0
+    Impossible early requests          516
+    Excursions                         126
+      ended by a full scratch store      0
+      branches guessed                   0
+    Misses during a pause                0
+
+    at  load              runs  misses  waited  excursions  paused  useful  wasted  impossible  needs
+     8  r2, [r1]         2,000       1     100           1       0     124       0           0
+     9  r3, [r2 + 2048]  2,000     125  12,500         125       0   1,875       0         516  load 8
+
+    """
+
+  with_tool(() => { expect report_for(postings) == printed })
 }
 
 test "a linked list's lookups can't overlap, so its load is mostly paused" with scenarios {

@@ -153,14 +153,7 @@ inline fn Processor.run_steps(
         // The load has only now finished, so its own excursion couldn't guess this word.
         if features.guess_words { @guesses[position] = state.memory[address] }
         prove is_latest_word(state.memory[address], position)
-        prove every load, guess in @guesses {
-          if load != position
-              and features.guess_words
-              and Processor.time_load(position: load) called {
-            is_latest_word(guess, load)
-          }
-        }
-
+        prove @other_guesses_are_latest(position)
         prove @guesses_latest_words(old @guesses)
         if @counts.time.fills_clock() {
           proof limit_is_ignored(old state, code, max_steps, step + 1, step + 1)

@@ -157,6 +157,15 @@ spec fn Processor.guesses_latest_words(self, at_first: [Word?]) -> Bool {
   }
 }
 
+// Whether each other load that has finished still has its latest word, if words are guessed.
+spec fn Processor.other_guesses_are_latest(self, position: Int) -> Bool {
+  every load, guess in @guesses {
+    if load != position and @features.guess_words and Processor.time_load(position: load) called {
+      is_latest_word(guess, load)
+    }
+  }
+}
+
 // Whether the load got this word the last time that it was timed.
 spec fn is_latest_word(word: Word?, load: Size) -> Bool {
   last Processor.time_load(state: real, position: load, address: source) returned _
